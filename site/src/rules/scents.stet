@@ -3,12 +3,12 @@ import json { Json }
 
 // `speed` is how far a cloud travels in a turn, in a room that's 1,000 wide. `keeps` is the
 // percentage of its strength that it still has a turn later.
-pub table Scent | speed: Int | keeps: Int {
-  you           | 560        | 44
-  me            | 460        | 56
-  gift          | 340        | 64
-  danger        | 620        | 60
-  denial        | 190        | 84
+pub table Scent | speed: u16 | keeps: u8 {
+  you           | 560        | 40
+  me            | 460        | 52
+  gift          | 340        | 62
+  danger        | 620        | 55
+  denial        | 190        | 80
 }
 
 // The fifth scent is called "not" everywhere but in the code, where that's a keyword.

@@ -1,0 +1,124 @@
+// The clouds in the room: how they drift and fade, and what a nose makes of them. It's all in whole
+// numbers, so the same moves always lead to the same air.
+import ./room { Casement, Spot, Windows }
+import ./scents { Mix, Scent }
+
+// A scent is strong enough to be interpreted at this level and above.
+pub const threshold = 20
+
+const full_strength = 100
+
+// A cloud that's weaker than this has gone.
+const faintest = 5
+
+const first_radius = 150
+const widest_radius = 300
+const spread = 25
+
+// Each turn, an open window drags every cloud this far, and leaves this percentage of it.
+const draft_pull = 60
+const draft_keeps = 70
+
+pub type Strength = Int where 0 <= it <= full_strength
+pub type Radius = Int where first_radius <= it <= widest_radius
+
+// `pace` is a percentage of each scent's speed. The host only sighs its answers, which is why the
+// heavy ones hang about its own nose.
+pub table Speaker | pace: u8 {
+  guest           | 100
+  host            | 40
+}
+
+// Who let a cloud out, and on which turn. Turn 0 is yesterday.
+pub data Source { speaker: Speaker, turn: Int }
+
+pub data Cloud {
+  scent: Scent,
+  source: Source,
+  center: Spot,
+  goal: Spot,
+  radius: Radius = first_radius,
+  strength: Strength = full_strength,
+}
+
+// One new cloud for each scent, which will drift to where the listener is standing now.
+pub fn uncork(mix: Mix, source: Source, from: Spot, to: Spot) -> List<Cloud> {
+  mix.scents().map(scent => Cloud { scent, source, center: from, goal: to })
+}
+
+// The same cloud, a turn later.
+pub fn Cloud.drifted(self, windows: Windows) -> Cloud {
+  claim result.scent == @scent and result.source == @source
+  claim result.strength < @strength or result.strength == 0
+
+  speed = u16(Int(@scent.speed) * @source.speaker.pace / 100)
+  var cloud = Cloud {
+    ..self,
+    center: @center.toward(@goal, speed),
+    radius: min(@radius + spread, widest_radius),
+    strength: @strength * @scent.keeps / 100,
+  }
+
+  if windows.is_left_open { cloud = cloud.drawn_to(:left) }
+  if windows.is_right_open { cloud = cloud.drawn_to(:right) }
+  cloud
+}
+
+// The goal moves too, or the cloud would fight its way back against the draft.
+fn Cloud.drawn_to(self, window: Casement) -> Cloud {
+  Cloud {
+    ..self,
+    center: @center.toward(window.spot(), draft_pull),
+    goal: @goal.toward(window.spot(), draft_pull),
+    strength: @strength * draft_keeps / 100,
+  }
+}
+
+// The air, a turn later.
+pub fn drift(air: [Cloud], windows: Windows) -> List<Cloud> {
+  air.map(cloud => cloud.drifted(windows)).filter(cloud => cloud.strength >= faintest)
+}
+
+// A cloud is at its full strength in the middle, and thins out to nothing at its edge.
+pub fn Cloud.level_at(self, spot: Spot) -> Strength {
+  claim result <= @strength
+  claim if @center.distance_squared(spot) >= @radius * @radius { result == 0 }
+  claim if spot == @center { result == @strength }
+
+  edge = @radius * @radius
+  @strength * max(edge - @center.distance_squared(spot), 0) / edge
+}
+
+// Clouds of the same scent add up, whoever let them out and however long ago.
+pub fn level(air: [Cloud], scent: Scent, spot: Spot) -> Int {
+  air.sum(cloud => if cloud.scent == scent { Int(cloud.level_at(spot)) } else { 0 })
+}
+
+// The scents that are strong enough at a spot.
+pub fn smell(air: [Cloud], spot: Spot) -> Mix {
+  claim every scent: Scent { result.has(scent) == (level(air, scent, spot) >= threshold) }
+
+  // Nothing is smelled unless a cloud of it reaches the spot.
+  claim every scent: Scent {
+    if result.has(scent) {
+      any cloud in air {
+        cloud.scent == scent and cloud.center.distance_squared(spot) < cloud.radius * cloud.radius
+      }
+    }
+  }
+
+  // A cloud that's strong enough is never overlooked, even if it's the host's own.
+  claim every cloud in air {
+    if cloud.level_at(spot) >= threshold { result.has(cloud.scent) }
+  }
+
+  Mix.of(Scent.all.filter(scent => level(air, scent, spot) >= threshold))
+}
+
+// Where the scent at a spot came from, with the strongest cloud first.
+pub fn sources(air: [Cloud], scent: Scent, spot: Spot) -> List<Source> {
+  air
+    .filter(cloud => cloud.scent == scent and cloud.level_at(spot) > 0)
+    .sorted_by(cloud => -cloud.level_at(spot))
+    .map(cloud => cloud.source)
+}
