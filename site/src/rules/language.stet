@@ -27,7 +27,7 @@ pub table Phrase   | words: Str                            | warmth: Int {
   go_away          | "Not you. Go away."                   | -1
   excuse           | "It wasn't me."                       | 0
   not_friends      | "We are not friends."                 | -2
-  no_presents      | "No presents."                        | -1
+  no_presents      | "No presents."                        | 0
   no_offer         | "No gift for you."                    | -2
   modesty          | "I want nothing for myself."          | 1
   no_trade         | "No deal."                            | -1

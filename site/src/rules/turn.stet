@@ -1,0 +1,75 @@
+// One turn: the guest does something, the air drifts, and the host sniffs and answers.
+import json { Json }
+import ./air { Cloud, Source, drift, smell, uncork }
+import ./host { Agenda, Mind, Reaction, react }
+import ./language { Phrase, meaning }
+import ./room { Casement, Spot, Windows }
+import ./scents { Mix }
+
+pub type Move = say(Mix) | wait | walk(Spot) | swing(Casement)
+pub Move is Json
+
+// The room as it is between two turns.
+pub data Situation { guest: Spot, windows: Windows, air: List<Cloud>, mind: Mind }
+
+// `air` is the air at the moment of the sniff, before the host's answer has joined it.
+pub type Turn {
+  pub readonly number: Int,
+  pub readonly move: Move,
+  pub readonly before: Situation,
+  pub readonly air: List<Cloud>,
+  pub readonly smelled: Mix,
+  pub readonly reaction: Reaction,
+  pub readonly after: Situation,
+}
+  // The record is exactly what was strong enough where the host stood. The move has no say in it.
+  claim @smelled == smell(@air, @before.mind.spot())
+  claim @after.mind == @reaction.mind
+
+pub fn Turn.play(number: Int, before: Situation, move: Move, agenda: Agenda) -> Turn {
+  claim result.number == number and result.move == move and result.before == before
+
+  // The host smells all that was in the room as well as the new remark.
+  claim result.air == drift(before.air + remark(number, before, move), result.after.windows)
+
+  // It reacts to the literal meaning of that, and its answer stays in the room with the rest.
+  claim result.reaction == react(before.mind, agenda, meaning(result.smelled))
+  claim result.after.air == result.air + answer(number, result.reaction, result.after.guest)
+
+  guest = if move is :walk(goal) { before.guest.walked_toward(goal) } else { before.guest }
+  windows = if move is :swing(window) { before.windows.toggled(window) } else { before.windows }
+  air = drift(before.air + remark(number, before, move), windows)
+  smelled = smell(air, before.mind.spot())
+  reaction = react(before.mind, agenda, meaning(smelled))
+  after = Situation {
+    guest,
+    windows,
+    air: air + answer(number, reaction, guest),
+    mind: reaction.mind,
+  }
+
+  Turn { number, move, before, air, smelled, reaction, after }
+}
+
+// The clouds that the guest lets out with a move.
+pub fn remark(number: Int, before: Situation, move: Move) -> List<Cloud> {
+  :say(mix) = move else return []
+  uncork(mix, Source { speaker: :guest, turn: number }, before.guest, before.mind.spot())
+}
+
+// The clouds that the host lets out, from wherever it has shuffled to.
+pub fn answer(number: Int, reaction: Reaction, guest: Spot) -> List<Cloud> {
+  uncork(
+    reaction.answer.mix(),
+    Source { speaker: :host, turn: number },
+    reaction.mind.spot(),
+    guest,
+  )
+}
+
+pub fn Turn.heard(self) -> Phrase { meaning(@smelled) }
+
+pub fn Turn.trust_change(self) -> Int { @after.mind.trust - @before.mind.trust }
+
+// Whether the host smelled something other than what the guest had just uncorked.
+pub fn Turn.is_garbled(self) -> Bool { @move is :say(mix) and mix != @smelled }

@@ -1,0 +1,82 @@
+// A whole visit, from the door to one of its endings. Its turns are both sides' transcripts.
+import ./air { smell }
+import ./errands { Errand }
+import ./host { Mind }
+import ./room { Spot, Windows }
+import ./turn { Move, Situation, Turn }
+
+// The guest only has so many fingers.
+pub const most_bottles = 3
+
+pub type Ending = agreed | thrown_out | out_of_time | walked_out
+
+pub type Visit {
+  pub readonly errand: Errand,
+  pub readonly turns: List<Turn>,
+  pub readonly has_left: Bool,
+}
+  claim @turns.size <= @errand.turns
+  // Each turn begins with the room that the one before it left, so nothing is tidied away.
+  claim every i in 1..@turns.size { @turns[i].before == @turns[i - 1].after }
+  // Every line of the host's transcript is what it smelled.
+  claim every turn in @turns { turn.smelled == smell(turn.air, turn.before.mind.spot()) }
+
+pub fn Visit.new(errand: Errand) -> Visit { Visit { errand, turns: [], has_left: false } }
+
+pub fn Visit.now(self) -> Situation {
+  if @turns.last() is some(turn) { return turn.after }
+  Situation {
+    guest: Spot { x: 380, y: 230 },
+    windows: Windows {},
+    air: @errand.leftovers(),
+    mind: Mind { trust: @errand.first_trust },
+  }
+}
+
+// It's none while the visit is still going on.
+pub fn Visit.ending(self) -> Ending? {
+  mind = @now().mind
+  if mind.points_made > 0 and mind.points_made == @errand.agenda().points.size { return :agreed }
+  if mind.trust == 0 { return :thrown_out }
+  if @turns.size == @errand.turns { return :out_of_time }
+  if @has_left { :walked_out } else { none }
+}
+
+pub fn Visit.allows(self, move: Move) -> Bool {
+  if @ending() is not none { return false }
+  match move {
+    :say(mix) => 1 <= mix.size() <= most_bottles and mix.scents().all(s => @errand.has_bottle(s))
+    :walk(goal) => @now().guest.walked_toward(goal) != @now().guest
+    :wait | :swing(_) => true
+  }
+}
+
+// Takes a turn, or returns false if the move isn't allowed.
+pub fn Visit.play(edit self, move: Move) -> Bool {
+  claim result == (old self).allows(move)
+  claim if not result { identical(self, old self) }
+
+  // A turn adds one line to the transcripts, and never changes an earlier one.
+  claim if result {
+    @turns.size == old @turns.size + 1 and @turns[@turns.size - 1].move == move
+  }
+
+  claim every i in 0..old @turns.size { @turns[i] == (old @turns)[i] }
+
+  if not @allows(move) { return false }
+  @turns.push(Turn.play(@turns.size + 1, @now(), move, @errand.agenda()))
+  true
+}
+
+pub fn Visit.leave(edit self) {
+  claim @ending() is not none and @turns == old @turns
+
+  @has_left = true
+}
+
+// Plays the moves in order, and leaves out any that aren't allowed.
+pub fn replay(errand: Errand, moves: [Move]) -> Visit {
+  var visit = Visit(errand)
+  for move in moves { _ = visit.play(move) }
+  visit
+}
