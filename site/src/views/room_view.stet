@@ -1,0 +1,25 @@
+// The canvas, and the loop that keeps it painted.
+import browser
+import ../picture/scene { Painter }
+import ../picture/stage
+
+pub view Room() {
+  <canvas role="img" aria-label="Osmund's parlor" on.mount={await animate(element)}></canvas>
+}
+
+fn animate(canvas: HTMLCanvasElement) {
+  pen = canvas.get_context("2d") else return
+  loop {
+    scale = sharpness()
+    canvas.width = stage.width * scale
+    canvas.height = stage.height * scale
+    painter = Painter(pen, scale)
+    while sharpness() == scale { painter.paint(await Window.next_frame() / 1000.0) }
+  }
+}
+
+// It goes up in halves, so that dragging the window's edge doesn't repaint the parlor every frame.
+fn sharpness() -> F64 {
+  pixels = F64(Window.size().0) * 0.8 * window.device_pixel_ratio
+  ((pixels / stage.width * 2.0).ceil() / 2.0).clamp(1.0, 2.0)
+}
