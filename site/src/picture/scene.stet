@@ -1,8 +1,10 @@
 // Puts the whole picture together, from the back to the front.
 import browser
-import ../rules/room { Casement }
 import ./brush { Pen, new_sheet }
 import ./fixtures { draw_candle, draw_window }
+import ./frame { Frame }
+import ./guest { draw_guest }
+import ./osmund { draw_osmund }
 import ./parlor { draw_parlor }
 import ./stage { height, width }
 
@@ -16,9 +18,12 @@ pub fn Painter.new(pen: Pen, scale: F64) -> Painter {
   Painter { pen, scale, parlor }
 }
 
-pub fn Painter.paint(self, seconds: F64) {
+// `seconds` drives the small motions that never stop, such as breathing.
+pub fn Painter.paint(self, frame: Frame, seconds: F64) {
   @pen.set_transform(@scale, 0, 0, @scale, 0, 0)
   @pen.draw_image(@parlor.canvas, 0, 0, width, height)
-  for window in Casement.all { draw_window(@pen, window, F64(Int(window)), seconds) }
-  draw_candle(@pen, 1.0, seconds)
+  for (window, openness) in frame.openness { draw_window(@pen, window, openness, seconds) }
+  draw_candle(@pen, frame.candle, seconds)
+  draw_guest(@pen, frame.guest, seconds)
+  draw_osmund(@pen, frame.host, seconds)
 }

@@ -6,7 +6,7 @@ import ./scents { Mix, Scent }
 // A scent is strong enough to be interpreted at this level and above.
 pub const threshold = 20
 
-const full_strength = 100
+pub const full_strength = 100
 
 // A cloud that's weaker than this has gone.
 const faintest = 5

@@ -1,5 +1,7 @@
 // The canvas, and the loop that keeps it painted.
 import browser
+import ../picture/frame { frame_at }
+import ../rules/visit { Visit }
 import ../picture/scene { Painter }
 import ../picture/stage
 
@@ -14,7 +16,10 @@ fn animate(canvas: HTMLCanvasElement) {
     canvas.width = stage.width * scale
     canvas.height = stage.height * scale
     painter = Painter(pen, scale)
-    while sharpness() == scale { painter.paint(await Window.next_frame() / 1000.0) }
+    while sharpness() == scale {
+      now = await Window.next_frame()
+      painter.paint(frame_at(Visit(:sugar), 0.0), now / 1000.0)
+    }
   }
 }
 

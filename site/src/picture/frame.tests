@@ -1,0 +1,44 @@
+import ../rules/errands { Errand }
+import ../rules/scripts { played }
+import ../rules/turn { Move }
+import ../rules/visit { replay }
+
+fn visible(frame: Frame) -> List<Wisp> { frame.wisps.filter(wisp => wisp.strength > 0.0) }
+
+fn are_alike(first: [Wisp], second: [Wisp]) -> Bool {
+  first.size == second.size and first.size.all_below(i => {
+    first[i].scent == second[i].scent
+      and first[i].center.distance_to(second[i].center) < 0.001
+      and first[i].radius.is_near(second[i].radius, 0.001)
+      and first[i].strength.is_near(second[i].strength, 0.001)
+  })
+}
+
+test "at the sniff, the picture has the air that the host smelled" (
+  errand: Errand,
+  moves: List<Move>,
+) {
+  visit = replay(errand, moves)
+  turn = visit.turns.last() else return
+  frame = frame_at(visit, drift_seconds)
+  expect are_alike(visible(frame), turn.air.map(cloud => wisp_of(cloud)))
+  expect frame.host.nose == in_air(turn.before.mind.spot()) and frame.host.smelled == turn.smelled
+}
+
+test "nothing jumps when a turn begins" {
+  before = frame_at(played(:sugar, "you me, you gift"), 60.0)
+  after = frame_at(played(:sugar, "you me, you gift, right window"), 0.0)
+  expect are_alike(visible(before), visible(after))
+  expect before.host.nose == after.host.nose and before.openness == after.openness
+  expect before.candle == after.candle
+}
+
+test "the host gives nothing away until the air has reached it" {
+  host = frame_at(played(:sugar, "you me"), 1.0).host
+  expect host.smelled.is_empty() and host.feeling == :idle
+}
+
+test "the candle burns down with the turns" {
+  expect frame_at(Visit(:sugar), 0.0).candle == 1.0
+  expect frame_at(replay(:sugar, List.filled(7, Move.wait)), 9.0).candle == 0.5
+}
