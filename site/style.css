@@ -14,7 +14,38 @@
   --candle: #f0c274;
 }
 
-body { background: var(--night); color: var(--ink) }
+/* The look's own parts take their colors from these. */
+:root, .dark {
+  --background: var(--night);
+  --foreground: var(--ink);
+  --card: var(--panel);
+  --popover: var(--panel);
+  --muted: var(--raised);
+  --secondary: var(--raised);
+  --accent: var(--raised);
+  --muted-foreground: var(--faint);
+  --border: var(--line);
+}
+
+/* These are the same colors as in src/picture/brush.stet. */
+.scent-you { --scent: rgb(255 214 82) }
+.scent-me { --scent: rgb(84 226 190) }
+.scent-gift { --scent: rgb(255 138 200) }
+.scent-danger { --scent: rgb(255 100 56) }
+.scent-denial { --scent: rgb(132 132 255) }
+
+.chips { white-space: nowrap }
+
+.chip {
+  display: inline-block;
+  padding: 0 0.6em;
+  border-radius: 1em;
+  background: var(--scent);
+  color: #17121f;
+  font: 600 0.78rem / 1.55 var(--font-sans);
+}
+
+.quote { font-family: var(--font-heading); font-style: italic; line-height: 1.2 }
 
 .page { max-width: 1560px; margin: 0 auto; padding: 0 20px 20px }
 
@@ -24,3 +55,6 @@ h1 em { color: var(--candle) }
 
 .stage { position: relative }
 .stage canvas { display: block; width: 100%; aspect-ratio: 1080 / 560; border-radius: 14px }
+
+main { display: grid; grid-template-columns: minmax(0, 1fr) 310px; gap: 12px 14px; align-items: start }
+.stage, .tray { grid-column: 1 }

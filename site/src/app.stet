@@ -1,4 +1,5 @@
 import ./views/room_view { Room }
+import ./views/tray { Tray }
 
 view Page() {
   <div class="page dark">
@@ -7,6 +8,7 @@ view Page() {
     </header>
     <main>
       <div class="stage"><Room/></div>
+      <Tray/>
     </main>
   </div>
 }

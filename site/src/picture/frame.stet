@@ -11,7 +11,8 @@ import ../rules/visit { Visit }
 import ./stage { Point, in_air, on_floor }
 
 // The air drifts for this long before the host sniffs it.
-pub const drift_seconds = 1.4
+pub const drift_time = 1.4s
+const drift_seconds = F64(drift_time.ms()) / 1000.0
 
 const answer_delay = 0.35
 const answer_seconds = 0.7

@@ -124,8 +124,10 @@ fn draw_eyes(pen: Pen, face: Face, seconds: F64) {
     if face.is_glad {
       fill_oval(pen, "rgb(232 140 140 / 0.45)", x - 9.0 * inward, -80.0, 11.0, 6.0)
       stroke_shape(pen, ink, 3.5, "M{x - 10.0} -94 q10 -14 20 0")
+    } else if is_blinking {
+      stroke_shape(pen, ink, 3.0, "M{x - 11.0} -96 q11 8 22 0")
     } else {
-      draw_open_eye(pen, x, if is_blinking { 1.0 } else { face.lid })
+      draw_open_eye(pen, x, face.lid)
     }
 
     stroke_shape(

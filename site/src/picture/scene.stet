@@ -1,6 +1,7 @@
 // Puts the whole picture together, from the back to the front.
 import browser
 import ./brush { Pen, new_sheet }
+import ./clouds { Haze, draw_motes }
 import ./fixtures { draw_candle, draw_window }
 import ./frame { Frame }
 import ./guest { draw_guest }
@@ -9,13 +10,13 @@ import ./parlor { draw_parlor }
 import ./stage { height, width }
 
 // `scale` is the number of the canvas's pixels to one of the stage's units.
-pub type Painter { pen: Pen, scale: F64, parlor: Pen }
+pub type Painter { pen: Pen, scale: F64, parlor: Pen, haze: Haze }
 
 pub fn Painter.new(pen: Pen, scale: F64) -> Painter {
   parlor = new_sheet(width * scale, height * scale)
   parlor.scale(scale, scale)
   draw_parlor(parlor)
-  Painter { pen, scale, parlor }
+  Painter { pen, scale, parlor, haze: Haze() }
 }
 
 // `seconds` drives the small motions that never stop, such as breathing.
@@ -24,6 +25,12 @@ pub fn Painter.paint(self, frame: Frame, seconds: F64) {
   @pen.draw_image(@parlor.canvas, 0, 0, width, height)
   for (window, openness) in frame.openness { draw_window(@pen, window, openness, seconds) }
   draw_candle(@pen, frame.candle, seconds)
+
+  // Most of the haze goes behind the two of them, and a veil of it in front.
+  @haze.mix(frame.wisps, seconds)
+  @haze.draw(@pen, 0.85)
   draw_guest(@pen, frame.guest, seconds)
   draw_osmund(@pen, frame.host, seconds)
+  @haze.draw(@pen, 0.35)
+  for wisp in frame.wisps { draw_motes(@pen, wisp, seconds) }
 }

@@ -1,7 +1,7 @@
 // The canvas, and the loop that keeps it painted.
 import browser
+import ../game
 import ../picture/frame { frame_at }
-import ../rules/visit { Visit }
 import ../picture/scene { Painter }
 import ../picture/stage
 
@@ -18,7 +18,7 @@ fn animate(canvas: HTMLCanvasElement) {
     painter = Painter(pen, scale)
     while sharpness() == scale {
       now = await Window.next_frame()
-      painter.paint(frame_at(Visit(:sugar), 0.0), now / 1000.0)
+      painter.paint(frame_at(game.visit, game.seconds_into_turn()), now / 1000.0)
     }
   }
 }

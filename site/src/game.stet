@@ -1,0 +1,51 @@
+// The visit that's being played, and the bottles that are in the guest's hand.
+import ./picture/frame { drift_time }
+import ./rules/room { Spot, stride, width }
+import ./rules/scents { Mix, Scent }
+import ./rules/turn { Move }
+import ./rules/visit { Visit, most_bottles }
+
+pub var visit = Visit(:sugar)
+
+// The visit as far as the words on the page tell it. It's a turn behind while the air drifts, so
+// that nothing gives away what the host is about to smell.
+pub var told = Visit(:sugar)
+
+pub var hand = Mix {}
+
+var turn_began = Clock.monotonic()
+
+pub fn seconds_into_turn() -> F64 { F64((Clock.monotonic() - @turn_began).ms()) / 1000.0 }
+
+pub fn can_toggle(scent: Scent) -> Bool {
+  @visit.errand.has_bottle(scent) and (@hand.has(scent) or @hand.size() < most_bottles)
+}
+
+pub fn toggle(scent: Scent) {
+  if can_toggle(scent) { @hand = @hand.toggled(scent) }
+}
+
+pub fn uncork() { play(:say(@hand)) }
+
+// A step toward the host if `direction` is 1, and away from it if it's -1.
+pub fn step_across(direction: Int) -> Move {
+  guest = @visit.now().guest
+  :walk(Spot { ..guest, x: (guest.x + direction * stride).clamp(0, width) })
+}
+
+// A move that's made while the air is still drifting cuts that drift short, and is never lost.
+pub fn play(move: Move) {
+  if not @visit.allows(move) { return }
+  @told = @visit
+  _ = @visit.play(move)
+  if move is :say(_) { @hand = Mix {} }
+  @turn_began = Clock.monotonic()
+  tell_after_drift()
+}
+
+action tell_after_drift() {
+  restart if running
+
+  await sleep(drift_time)
+  @told = @visit
+}

@@ -1,0 +1,59 @@
+.tray {
+  display: grid;
+  grid-template-columns: auto 1fr;
+  gap: 10px 20px;
+  padding: 12px 16px 14px;
+  border-radius: 14px;
+  background: var(--panel);
+}
+
+.bottles { display: grid; grid-template-columns: repeat(5, minmax(0, 92px)); gap: 4px }
+
+.bottle {
+  display: grid;
+  justify-items: center;
+  gap: 0;
+  padding: 6px 2px;
+  border: 1px solid transparent;
+  border-radius: 10px;
+  line-height: 1.25;
+  text-align: center;
+}
+
+.bottle:hover:enabled { background: var(--raised) }
+.bottle:disabled { opacity: 0.4 }
+.bottle b { color: var(--scent); font-size: 1.05rem }
+.bottle small { color: var(--faint); font-size: 0.75rem }
+.bottle svg { width: 50px; height: 64px; overflow: visible; transition: translate 0.2s, filter 0.2s }
+.cork { fill: #b98f62; transform-origin: 24px 12px; transition: transform 0.2s }
+.glass { fill: var(--scent); fill-opacity: 0.7; stroke: var(--scent); stroke-width: 1.5 }
+.gleam { stroke: #fff9; stroke-width: 2.5; stroke-linecap: round }
+.lost .glass { fill: none; stroke-dasharray: 3 4 }
+.lost .cork, .lost .gleam { display: none }
+
+.bottle[aria-pressed="true"] {
+  border-color: var(--scent);
+  background: color-mix(in srgb, var(--scent) 14%, var(--panel));
+}
+
+.bottle[aria-pressed="true"] svg { filter: drop-shadow(0 0 9px var(--scent)) }
+.bottle[aria-pressed="true"] .cork { transform: translate(5px, -6px) rotate(28deg) }
+.bottle[aria-pressed="true"] .glass { fill-opacity: 1 }
+
+.remark { display: grid; grid-template-rows: 1fr auto; gap: 6px; text-align: center }
+.meaning { display: grid; align-content: center; min-height: 3.6rem; margin: 0; font-size: 1.3rem }
+.meaning small { color: var(--faint); font-size: 0.85rem }
+.remark button { min-height: 44px; font-size: 1.05rem }
+
+.pauses { grid-column: 1 / -1; display: flex; gap: 8px }
+.pauses button { flex: 1 1 auto; white-space: nowrap }
+
+@media (max-width: 760px) {
+  .tray { grid-template-columns: 1fr; padding: 10px }
+  .bottles { grid-template-columns: repeat(5, minmax(0, 1fr)) }
+  .bottle svg { width: 38px; height: 48px }
+  .bottle small { font-size: 0.66rem }
+  .remark { grid-template: none / 1fr 7rem; align-items: center }
+  .meaning { font-size: 1.1rem }
+  .pauses { flex-wrap: wrap }
+}

@@ -1,0 +1,103 @@
+// The guest's controls: the five bottles, and the things to do between remarks.
+import icons { Icon }
+import ../game
+import ../rules/language { meaning }
+import ../rules/room { Casement }
+import ../rules/scents { Scent }
+import ../rules/visit { most_bottles }
+import ./words { Quote }
+
+pub view Tray() {
+  <section class="tray" aria-label="Your turn">
+    <div class="bottles">
+      for scent in Scent.all { <Bottle scent={scent}/> }
+    </div>
+    <div class="remark">
+      <p class="meaning" aria-live="polite">
+        if game.hand.is_empty() {
+          <small>"Pick up to {most_bottles} bottles to make a remark."</small>
+        } else {
+          <small>"You mean "</small>
+          <Quote phrase={meaning(game.hand)}/>
+        }
+      </p>
+      <button
+        class="primary"
+        disabled={not game.visit.allows(:say(game.hand))}
+        on.click={game.uncork()}
+      >
+        "Uncork"
+      </button>
+    </div>
+    <Pauses/>
+  </section>
+}
+
+table character(scent: Scent) -> Str {
+  :you    => "gone at once"
+  :me     => "light"
+  :gift   => "clings"
+  :danger => "fast, sharp"
+  :denial => "slow, heavy"
+}
+
+table glass(scent: Scent) -> Str {
+  :you    => "M20 14h8v12l7 6v24q0 4-4 4H17q-4 0-4-4V32l7-6z"
+  :me     => "M20 14h8v10c3 9 12 15 12 24a16 12 0 0 1-32 0c0-9 9-15 12-24z"
+  :gift   => "M20 14h8v12a17.2 17.2 0 1 1-8 0z"
+  :danger => "M20 14h8v14l15 27q2 5-3 5H8q-5 0-3-5l15-27z"
+  :denial => "M20 14h8v15h11q5 0 5 5v22q0 4-4 4H8q-4 0-4-4V34q0-5 5-5h11z"
+}
+
+view Bottle(scent: Scent) {
+  live is_lost = not game.visit.errand.has_bottle(scent)
+
+  <button
+    class="plain bottle scent-{scent.name}"
+    class.lost={@is_lost}
+    aria-label={scent.word()}
+    aria-pressed={game.hand.has(scent)}
+    disabled={not game.can_toggle(scent)}
+    on.click={game.toggle(scent)}
+  >
+    <svg viewBox="0 0 48 62" aria-hidden="true">
+      <rect class="cork" x="19" y="6" width="10" height="10" rx="2"/>
+      <path class="glass" d={glass(scent)}/>
+      <path class="gleam" d="M18 42v9"/>
+    </svg>
+    <b>{scent.word()}</b>
+    <small>
+      if @is_lost { "lost" } else { {character(scent)} }
+    </small>
+  </button>
+}
+
+view Pauses() {
+  <div class="pauses">
+    <button class="wait" disabled={not game.visit.allows(:wait)} on.click={game.play(:wait)}>
+      <Icon name={icons.hourglass}/>
+      "Wait"
+    </button>
+    <button
+      disabled={not game.visit.allows(game.step_across(-1))}
+      on.click={game.play(game.step_across(-1))}
+    >
+      <Icon name={icons.arrow_left}/>
+      "Step back"
+    </button>
+    <button
+      disabled={not game.visit.allows(game.step_across(1))}
+      on.click={game.play(game.step_across(1))}
+    >
+      <Icon name={icons.arrow_right}/>
+      "Step closer"
+    </button>
+    for window in Casement.all {
+      <button disabled={not game.visit.allows(:swing(window))} on.click={game.play(:swing(window))}>
+        <Icon name={icons.wind}/>
+        if game.visit.now().windows.is_open(window) { "Shut " } else { "Open " }
+        "{window.name} window"
+      </button>
+    }
+  </div>
+}

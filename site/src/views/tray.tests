@@ -1,0 +1,44 @@
+import test_tabs { css, role }
+import ../playing { open_game, say, take_turn }
+
+with test_tabs
+
+test "the tray says what the bottles in hand mean, in whatever order they were picked" {
+  tab = open_game()
+  expect tab.is_disabled("Uncork")
+  tab.click(role(:button, "gift"))
+  tab.click(role(:button, "you"))
+  expect tab.texts(css(".meaning")) == ["You mean “A gift for you.”"]
+  tab.click(role(:button, "gift"))
+  expect tab.texts(css(".meaning")) == ["You mean “You there!”"]
+}
+
+test "a fourth bottle can't be picked up until one is put down" {
+  tab = open_game()
+  for bottle in ["me", "danger", "not"] { tab.click(role(:button, bottle)) }
+  expect tab.is_disabled(role(:button, "you"))
+  tab.click(role(:button, "me"))
+  expect tab.is_enabled(role(:button, "you"))
+}
+
+test "uncorking empties the hand, and waiting doesn't" {
+  tab = open_game()
+  say(tab, "you me")
+  expect tab.is_disabled("Uncork")
+  tab.click(role(:button, "gift"))
+  take_turn(tab, "Wait")
+  expect tab.texts(css(".meaning")) == ["You mean “Ooh, a present!”"]
+}
+
+test "the guest can't step off the rug" {
+  tab = open_game()
+  take_turn(tab, "Step closer")
+  take_turn(tab, "Step closer")
+  expect tab.is_disabled("Step closer") and tab.is_enabled("Step back")
+}
+
+test "a window that's open offers to be shut" {
+  tab = open_game()
+  take_turn(tab, "Open right window")
+  expect tab.is_visible("Shut right window") and tab.is_visible("Open left window")
+}
