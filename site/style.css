@@ -12,6 +12,8 @@
   --ink: #f1e8da;
   --faint: #b3a8c0;
   --candle: #f0c274;
+  --good: #a6e0a0;
+  --bad: #ff9d8a;
 }
 
 /* The look's own parts take their colors from these. */
@@ -47,13 +49,16 @@
 
 .quote { font-family: var(--font-heading); font-style: italic; line-height: 1.2 }
 
+.slips { display: flex; flex-wrap: wrap; gap: 2px 14px; margin: 0; padding: 0; list-style: none; font-size: 0.85rem }
+.slips li { margin: 0 }
+
 .page { max-width: 1560px; margin: 0 auto; padding: 0 20px 20px }
 
 .page > header { display: flex; align-items: center; gap: 4px; min-height: 56px }
 h1 { margin: 0 auto 0 0; font-size: 1.6rem; font-weight: 400; letter-spacing: 0 }
 h1 em { color: var(--candle) }
 
-.stage { position: relative }
+.stage { position: relative; container-type: inline-size }
 .stage canvas { display: block; width: 100%; aspect-ratio: 1080 / 560; border-radius: 14px }
 
 main { display: grid; grid-template-columns: minmax(0, 1fr) 310px; gap: 12px 14px; align-items: start }

@@ -1,3 +1,4 @@
+import ./views/captions { Captions }
 import ./views/room_view { Room }
 import ./views/tray { Tray }
 
@@ -7,7 +8,10 @@ view Page() {
       <h1>"Still Hanging " <em>"in the Air"</em></h1>
     </header>
     <main>
-      <div class="stage"><Room/></div>
+      <div class="stage">
+        <Room/>
+        <Captions/>
+      </div>
       <Tray/>
     </main>
   </div>

@@ -73,3 +73,6 @@ pub fn Turn.trust_change(self) -> Int { @after.mind.trust - @before.mind.trust }
 
 // Whether the host smelled something other than what the guest had just uncorked.
 pub fn Turn.is_garbled(self) -> Bool { @move is :say(mix) and mix != @smelled }
+
+// Where the host stood when it sniffed.
+pub fn Turn.nose(self) -> Spot { @before.mind.spot() }

@@ -1,5 +1,6 @@
 // How scents and phrases are written, wherever they appear.
-import ../rules/language { Phrase }
+import ../narration { Slip, quoted }
+import ../rules/language { Phrase, meaning }
 import ../rules/scents { Mix, Scent }
 
 pub view Chip(scent: Scent) {
@@ -19,4 +20,17 @@ pub view Quote(phrase: Phrase) {
   <span class="quote">{quoted(phrase)}</span>
 }
 
-pub fn quoted(phrase: Phrase) -> Text { "“{phrase.words}”" }
+// A set of scents, with its literal meaning.
+pub view Saying(mix: Mix) {
+  <Quote phrase={meaning(mix)}/>
+  " "
+  <Chips mix={mix}/>
+}
+
+pub view Slips(slips: List<Slip>) {
+  <ul class="slips">
+    for slip in slips {
+      <li><Chip scent={slip.scent}/>" {slip.reason}"</li>
+    }
+  </ul>
+}
