@@ -52,7 +52,7 @@
 .slips { display: flex; flex-wrap: wrap; gap: 2px 14px; margin: 0; padding: 0; list-style: none; font-size: 0.85rem }
 .slips li { margin: 0 }
 
-.page { max-width: 1560px; margin: 0 auto; padding: 0 20px 20px }
+.page { margin: 0 auto; padding: 0 20px 20px }
 
 .page > header { display: flex; align-items: center; gap: 4px; min-height: 56px }
 h1 { margin: 0 auto 0 0; font-size: 1.6rem; font-weight: 400; letter-spacing: 0 }
@@ -61,5 +61,16 @@ h1 em { color: var(--candle) }
 .stage { position: relative; container-type: inline-size }
 .stage canvas { display: block; width: 100%; aspect-ratio: 1080 / 560; border-radius: 14px }
 
-main { display: grid; grid-template-columns: minmax(0, 1fr) 310px; gap: 12px 14px; align-items: start }
-.stage, .tray { grid-column: 1 }
+main { display: grid; grid-template: auto 1fr / minmax(0, 1fr) 320px; gap: 12px 14px; align-items: start }
+aside { grid-area: 1 / 2 / span 2; display: grid; gap: 12px }
+
+/* The room gives up width on a low screen, so that the bottles stay in view. */
+@media (min-width: 1001px) {
+  .page { max-width: clamp(1160px, (100dvh - 270px) * 1080 / 560 + 374px, 1720px) }
+}
+
+@media (max-width: 1000px) {
+  .page { padding-inline: 10px }
+  main { display: flex; flex-direction: column; align-items: stretch; gap: 8px }
+  aside { grid-template-columns: repeat(auto-fit, minmax(280px, 1fr)); gap: 8px }
+}

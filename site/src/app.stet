@@ -1,3 +1,4 @@
+import ./views/briefing { Briefing, Gauges }
 import ./views/captions { Captions }
 import ./views/room_view { Room }
 import ./views/tray { Tray }
@@ -13,6 +14,10 @@ view Page() {
         <Captions/>
       </div>
       <Tray/>
+      <aside>
+        <Briefing/>
+        <Gauges/>
+      </aside>
     </main>
   </div>
 }

@@ -1,8 +1,9 @@
 // A whole visit, from the door to one of its endings. Its turns are both sides' transcripts.
-import ./air { smell }
+import ./air { level, smell, threshold }
 import ./errands { Errand }
 import ./host { Mind }
 import ./room { Spot, Windows }
+import ./scents { Scent }
 import ./turn { Move, Situation, Turn }
 
 // The guest only has so many fingers.
@@ -79,4 +80,14 @@ pub fn replay(errand: Errand, moves: [Move]) -> Visit {
   var visit = Visit(errand)
   for move in moves { _ = visit.play(move) }
   visit
+}
+
+pub fn Visit.turns_left(self) -> Int { @errand.turns - @turns.size }
+
+// How strong a scent was at the host's latest sniff, or as the guest came in.
+pub fn Visit.level_at_nose(self, scent: Scent) -> Int {
+  claim if @turns.last() is some(turn) { turn.smelled.has(scent) == (result >= threshold) }
+
+  if @turns.last() is some(turn) { return level(turn.air, scent, turn.nose()) }
+  level(@now().air, scent, @now().mind.spot())
 }

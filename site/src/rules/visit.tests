@@ -1,5 +1,5 @@
 import ./language { Phrase }
-import ./scents { Mix, Scent }
+import ./scents { Mix }
 import ./scripts { move_named, played }
 
 fn heard(visit: Visit) -> List<Phrase> { visit.turns.map(turn => turn.heard()) }

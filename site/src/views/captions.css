@@ -45,9 +45,9 @@
     pointer-events: none;
   }
 
-  .caption { font-size: 1.2rem }
+  .caption { justify-self: center; min-width: 11rem; padding-inline: 18px; font-size: 1.2rem }
   .caption small { font-size: 0.82rem }
-  .welcome { justify-self: center; padding-inline: 28px; font-size: 1.4rem }
+  .welcome { padding-inline: 28px; font-size: 1.4rem }
   .why { align-self: end; padding: 6px 14px; border-radius: 16px; background: rgb(20 16 27 / 0.85) }
 }
 

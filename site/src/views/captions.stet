@@ -21,10 +21,10 @@ pub view Captions() {
 view Meant(turn: Turn) {
   <p class="caption meant">
     if turn.move is :say(mix) {
-      <small>"You meant "</small>
+      <small>"Turn {turn.number}: you meant "</small>
       <Saying mix={mix}/>
     } else {
-      <small>"You "</small>
+      <small>"Turn {turn.number}: you "</small>
       <span class="quote">"{deed(turn)}."</span>
     }
   </p>

@@ -7,7 +7,7 @@ test "the captions show a remark that arrives as it was meant" {
   tab = open_game()
   say(tab, "you me")
   expect tab.texts(css(".caption")) == [
-    "You meant “We are friends.” you me",
+    "Turn 1: you meant “We are friends.” you me",
     "Osmund smelled “We are friends.” you me",
     "It takes your point (trust +2). “We are friends.” you me",
   ]
@@ -19,7 +19,7 @@ test "the captions show a remark that's changed by an old one, and say why" {
   say(tab, "you me")
   say(tab, "danger")
   expect tab.texts(css(".caption")) == [
-    "You meant “Danger!” danger",
+    "Turn 2: you meant “Danger!” danger",
     "Osmund smelled “I am dangerous.” me danger",
     "It is offended (trust −2). “Not you. Go away.” you not",
   ]
@@ -30,10 +30,10 @@ test "nothing is given away while the air drifts" {
   tab = open_game()
   tab.click("Wait")
   wait(1s)
-  expect tab.texts(css(".caption")) == ["You waited."]
+  expect tab.texts(css(".caption")) == ["Turn 1: you waited."]
   wait(500ms)
   expect tab.texts(css(".caption"))
-    == ["You waited.", "Osmund smelled nothing.", "It sips its tea."]
+    == ["Turn 1: you waited.", "Osmund smelled nothing.", "It sips its tea."]
 }
 
 test "a move that interrupts the drift still counts, and so does the one that it interrupts" {

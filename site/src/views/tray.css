@@ -40,10 +40,11 @@
 .bottle[aria-pressed="true"] .cork { transform: translate(5px, -6px) rotate(28deg) }
 .bottle[aria-pressed="true"] .glass { fill-opacity: 1 }
 
-.remark { display: grid; grid-template-rows: 1fr auto; gap: 6px; text-align: center }
-.meaning { display: grid; align-content: center; min-height: 3.6rem; margin: 0; font-size: 1.3rem }
+.remark { display: grid; grid-template: 1fr auto / auto 1fr; gap: 6px 14px; align-items: center; text-align: center }
+.turns-left { order: 1; display: flex; gap: 4px; align-items: center; margin: 0; color: var(--candle); font-size: 0.88rem }
+.meaning { grid-column: 1 / -1; display: grid; align-content: center; min-height: 3.6rem; margin: 0; font-size: 1.3rem }
 .meaning small { color: var(--faint); font-size: 0.85rem }
-.remark button { min-height: 44px; font-size: 1.05rem }
+.remark button { order: 2; min-height: 44px; font-size: 1.05rem }
 
 .pauses { grid-column: 1 / -1; display: flex; gap: 8px }
 .pauses button { flex: 1 1 auto; white-space: nowrap }
@@ -53,7 +54,6 @@
   .bottles { grid-template-columns: repeat(5, minmax(0, 1fr)) }
   .bottle svg { width: 38px; height: 48px }
   .bottle small { font-size: 0.66rem }
-  .remark { grid-template: none / 1fr 7rem; align-items: center }
-  .meaning { font-size: 1.1rem }
+  .meaning { min-height: 2.8rem; font-size: 1.1rem }
   .pauses { flex-wrap: wrap }
 }

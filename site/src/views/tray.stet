@@ -13,6 +13,10 @@ pub view Tray() {
       for scent in Scent.all { <Bottle scent={scent}/> }
     </div>
     <div class="remark">
+      <p class="turns-left">
+        <Icon name={icons.flame}/>
+        "{game.visit.turns_left().with_noun("turn")} left"
+      </p>
       <p class="meaning" aria-live="polite">
         if game.hand.is_empty() {
           <small>"Pick up to {most_bottles} bottles to make a remark."</small>

@@ -42,3 +42,11 @@ test "a window that's open offers to be shut" {
   take_turn(tab, "Open right window")
   expect tab.is_visible("Shut right window") and tab.is_visible("Open left window")
 }
+
+test "every kind of move burns a turn" {
+  tab = open_game()
+  expect tab.texts(css(".turns-left")) == ["14 turns left"]
+  say(tab, "you")
+  for button in ["Wait", "Step back", "Open left window"] { take_turn(tab, button) }
+  expect tab.texts(css(".turns-left")) == ["10 turns left"]
+}
