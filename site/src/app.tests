@@ -1,4 +1,5 @@
 import test_tabs { css, open_tab, wait }
+import ./playing { color_on_stage, open_game, say, take_turn }
 
 with test_tabs
 
@@ -6,4 +7,28 @@ test "the parlor is painted" {
   tab = open_tab("/")
   wait(100ms)
   expect tab.color_at(css("canvas"), 20.0, 20.0).a == 255
+}
+
+test "a cloud is painted where it has drifted to, and is gone once it has faded" {
+  tab = open_game()
+  wait(1s)
+  bare = color_on_stage(tab, 570.0, 340.0)
+  say(tab, "not")
+  wait(1s)
+  expect color_on_stage(tab, 570.0, 340.0).b > bare.b + 80
+  expect color_on_stage(tab, 200.0, 420.0).b < bare.b + 30
+  take_turn(tab, "Open left window")
+  take_turn(tab, "Open right window")
+  for _ in 0..3 { take_turn(tab, "Wait") }
+  expect (color_on_stage(tab, 570.0, 340.0).b - bare.b).abs() < 12
+}
+
+test "the fronds light up for the scents that are smelled" {
+  tab = open_game()
+  say(tab, "gift not")
+  wait(1s)
+
+  // The trunk's tip is at 814, 335. The middle frond is for gift, and the last is for not.
+  expect color_on_stage(tab, 940.0, 137.0).r > 230
+  expect color_on_stage(tab, 999.0, 166.0).b < 160
 }

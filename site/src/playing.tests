@@ -1,5 +1,5 @@
 // Steps that the page tests share.
-import test_tabs { BrowserTab, open_tab, role, wait }
+import test_tabs { BrowserTab, TestColor, css, open_tab, role, wait }
 
 // The canvas is painted in every frame, so a low frame rate keeps the tests quick.
 pub fn open_game() -> BrowserTab {
@@ -17,4 +17,11 @@ pub fn say(tab: BrowserTab, bottles: Str) {
 pub fn take_turn(tab: BrowserTab, button: Str) {
   tab.click(role(:button, button))
   wait(1.5s)
+}
+
+// The canvas's pixels to one of the stage's units, of which there are 1,080 across.
+pub fn stage_scale(tab: BrowserTab) -> F64 { tab.bounding_box(css("canvas")).width / 1080.0 }
+
+pub fn color_on_stage(tab: BrowserTab, x: F64, y: F64) -> TestColor {
+  tab.color_at(css("canvas"), x * stage_scale(tab), y * stage_scale(tab))
 }

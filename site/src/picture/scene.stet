@@ -5,22 +5,24 @@ import ./clouds { Haze, draw_motes }
 import ./fixtures { draw_candle, draw_window }
 import ./frame { Frame }
 import ./guest { draw_guest }
+import ./legend { Outlines, draw_tag }
 import ./osmund { draw_osmund }
 import ./parlor { draw_parlor }
 import ./stage { height, width }
+import ./tags { tags_for }
 
 // `scale` is the number of the canvas's pixels to one of the stage's units.
-pub type Painter { pen: Pen, scale: F64, parlor: Pen, haze: Haze }
+pub type Painter { pen: Pen, scale: F64, parlor: Pen, haze: Haze, outlines: Outlines }
 
 pub fn Painter.new(pen: Pen, scale: F64) -> Painter {
   parlor = new_sheet(width * scale, height * scale)
   parlor.scale(scale, scale)
   draw_parlor(parlor)
-  Painter { pen, scale, parlor, haze: Haze() }
+  Painter { pen, scale, parlor, haze: Haze(), outlines: Outlines() }
 }
 
 // `seconds` drives the small motions that never stop, such as breathing.
-pub fn Painter.paint(self, frame: Frame, seconds: F64) {
+pub fn Painter.paint(edit self, frame: Frame, seconds: F64, letter_size: F64) {
   @pen.set_transform(@scale, 0, 0, @scale, 0, 0)
   @pen.draw_image(@parlor.canvas, 0, 0, width, height)
   for (window, openness) in frame.openness { draw_window(@pen, window, openness, seconds) }
@@ -29,8 +31,12 @@ pub fn Painter.paint(self, frame: Frame, seconds: F64) {
   // Most of the haze goes behind the two of them, and a veil of it in front.
   @haze.mix(frame.wisps, seconds)
   @haze.draw(@pen, 0.85)
+  @outlines.draw(@pen, frame.air, frame.stillness)
   draw_guest(@pen, frame.guest, seconds)
   draw_osmund(@pen, frame.host, seconds)
   @haze.draw(@pen, 0.35)
   for wisp in frame.wisps { draw_motes(@pen, wisp, seconds) }
+  for tag in tags_for(frame.wisps, letter_size) {
+    draw_tag(@pen, tag, letter_size, frame.stillness)
+  }
 }

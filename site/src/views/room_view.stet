@@ -15,10 +15,10 @@ fn animate(canvas: HTMLCanvasElement) {
     scale = sharpness()
     canvas.width = stage.width * scale
     canvas.height = stage.height * scale
-    painter = Painter(pen, scale)
+    var painter = Painter(pen, scale)
     while sharpness() == scale {
       now = await Window.next_frame()
-      painter.paint(frame_at(game.visit, game.seconds_into_turn()), now / 1000.0)
+      painter.paint(frame_at(game.visit, game.seconds_into_turn()), now / 1000.0, letter_size())
     }
   }
 }
@@ -27,4 +27,9 @@ fn animate(canvas: HTMLCanvasElement) {
 fn sharpness() -> F64 {
   pixels = F64(Window.size().0) * 0.8 * window.device_pixel_ratio
   ((pixels / stage.width * 2.0).ceil() / 2.0).clamp(1.0, 2.0)
+}
+
+// The picture shrinks on a phone, so its letters have to grow.
+fn letter_size() -> F64 {
+  (11.0 * stage.width / F64(Window.size().0)).clamp(17.0, 30.0)
 }
