@@ -60,6 +60,7 @@ h1 em { color: var(--candle) }
 
 .stage { position: relative; container-type: inline-size }
 .stage canvas { display: block; width: 100%; aspect-ratio: 1080 / 560; border-radius: 14px }
+.clickable { cursor: pointer }
 
 main { display: grid; grid-template: auto 1fr / minmax(0, 1fr) 320px; gap: 12px 14px; align-items: start }
 aside { grid-area: 1 / 2 / span 2; display: grid; gap: 12px }

@@ -2,6 +2,7 @@
 import browser
 import ../rules/room { rug_end, rug_start }
 import ./brush { Pen, fill_box, fill_disc, fill_oval, fill_shape, glow, stroke_shape }
+import ./pointing { rug_margin }
 import ./stage { height, on_floor, scatter, width }
 
 const floor_line = 318.0
@@ -54,10 +55,9 @@ fn draw_floor(pen: Pen) {
 }
 
 fn draw_rug(pen: Pen) {
-  start = on_floor(rug_start)
-  end = on_floor(rug_end)
-  (x, y) = (start.x - 40.0, start.y - 18.0)
-  (across, down) = (end.x - start.x + 80.0, end.y - start.y + 38.0)
+  start = on_floor(rug_start) - rug_margin
+  size = on_floor(rug_end) + rug_margin - start
+  (x, y, across, down) = (start.x, start.y, size.x, size.y)
   for tassel in 0..24 {
     stroke_shape(
       pen,

@@ -1,11 +1,14 @@
 // Puts the whole picture together, from the back to the front.
 import browser
+import ../rules/room { Spot }
+import ../rules/turn { Move }
 import ./brush { Pen, new_sheet }
 import ./clouds { Haze, draw_motes }
 import ./fixtures { draw_candle, draw_window }
 import ./frame { Frame }
 import ./guest { draw_guest }
 import ./legend { Outlines, draw_tag }
+import ./marker { draw_marker }
 import ./osmund { draw_osmund }
 import ./parlor { draw_parlor }
 import ./stage { height, width }
@@ -21,12 +24,17 @@ pub fn Painter.new(pen: Pen, scale: F64) -> Painter {
   Painter { pen, scale, parlor, haze: Haze(), outlines: Outlines() }
 }
 
-// `seconds` drives the small motions that never stop, such as breathing.
-pub fn Painter.paint(edit self, frame: Frame, seconds: F64, letter_size: F64) {
+// `seconds` drives the small motions that never stop, such as breathing. `offered` is the move that
+// a click would make, with the guest starting from `guest`.
+pub data Viewing { seconds: F64, letter_size: F64, offered: Move?, guest: Spot }
+
+pub fn Painter.paint(edit self, frame: Frame, viewing: Viewing) {
+  (seconds, letter_size) = (viewing.seconds, viewing.letter_size)
   @pen.set_transform(@scale, 0, 0, @scale, 0, 0)
   @pen.draw_image(@parlor.canvas, 0, 0, width, height)
   for (window, openness) in frame.openness { draw_window(@pen, window, openness, seconds) }
   draw_candle(@pen, frame.candle, seconds)
+  if viewing.offered is some(move) { draw_marker(@pen, move, viewing.guest) }
 
   // Most of the haze goes behind the two of them, and a veil of it in front.
   @haze.mix(frame.wisps, seconds)

@@ -1,12 +1,31 @@
-// The canvas, and the loop that keeps it painted.
+// The canvas, the loop that keeps it painted, and what the pointer does on it.
 import browser
 import ../game
 import ../picture/frame { frame_at }
-import ../picture/scene { Painter }
-import ../picture/stage
+import ../picture/pointing { move_at }
+import ../picture/scene { Painter, Viewing }
+import ../picture/stage { Point }
+import ../rules/turn { Move }
+
+// The move that's under the mouse.
+var pointed: Move? = none
+
+live offered: Move? = if @pointed is some(move) and game.visit.allows(move) { move } else { none }
 
 pub view Room() {
-  <canvas role="img" aria-label="Osmund's parlor" on.mount={await animate(element)}></canvas>
+  <canvas
+    role="img"
+    aria-label="Osmund's parlor. You stand on a rug, and scents drift between you and Osmund."
+    class.clickable={@offered is not none}
+    on.mount={await animate(element)}
+    on.pointermove={@pointed = if event.touch { none } else { move_under(event) }}
+    on.pointerleave={@pointed = none}
+    on.click={if move_under(event) is some(move) { game.play(move) }}
+  ></canvas>
+}
+
+fn move_under(event: PointerEvent) -> Move? {
+  move_at(Point { x: event.x, y: event.y } * (stage.width / event.width))
 }
 
 fn animate(canvas: HTMLCanvasElement) {
@@ -17,10 +36,26 @@ fn animate(canvas: HTMLCanvasElement) {
     canvas.height = stage.height * scale
     var painter = Painter(pen, scale)
     while sharpness() == scale {
-      now = await Window.next_frame()
-      painter.paint(frame_at(game.visit, game.seconds_into_turn()), now / 1000.0, letter_size())
+      now = await Window.next_frame() / 1000.0
+      paint(edit painter, now)
     }
   }
+}
+
+// For someone who prefers less motion, the picture goes straight to each sniff and then holds
+// still.
+fn paint(edit painter: Painter, now: F64) {
+  is_calm = Window.matches_media("(prefers-reduced-motion: reduce)")
+  frame = frame_at(
+    if is_calm { game.told } else { game.visit },
+    if is_calm { 60.0 } else { game.seconds_into_turn() },
+  )
+  painter.paint(frame, Viewing {
+    seconds: if is_calm { 0.0 } else { now },
+    letter_size: letter_size(),
+    offered: @offered,
+    guest: game.visit.now().guest,
+  })
 }
 
 // It goes up in halves, so that dragging the window's edge doesn't repaint the parlor every frame.

@@ -1,0 +1,45 @@
+import test_tabs { BrowserTab, css, wait }
+import ../playing { color_on_stage, open_game, say, stage_scale }
+
+with test_tabs
+
+fn point_on_stage(tab: BrowserTab, x: F64, y: F64) {
+  tab.point_at(css("canvas"), x * stage_scale(tab), y * stage_scale(tab))
+}
+
+fn click_stage(tab: BrowserTab, x: F64, y: F64) {
+  point_on_stage(tab, x, y)
+  tab.pointer_down()
+  tab.pointer_up()
+  wait(2s)
+}
+
+test "clicking a window opens it, and clicking the wall costs nothing" {
+  tab = open_game()
+  click_stage(tab, 750.0, 190.0)
+  click_stage(tab, 500.0, 280.0)
+  expect tab.is_visible("Shut right window")
+  expect tab.texts(css(".turns-left")) == ["13 turns left"]
+}
+
+test "the guest walks to the footprints, a stride toward the pointer" {
+  tab = open_game()
+  point_on_stage(tab, 100.0, 436.5)
+  wait(1s)
+  expect color_on_stage(tab, 203.0, 441.0).r > 180
+  click_stage(tab, 100.0, 436.5)
+  expect tab.texts(css(".meant")) == ["Turn 1: you stepped back."]
+
+  // The coat is pale, and the rug is dark.
+  expect color_on_stage(tab, 200.0, 395.0).g > 150 and color_on_stage(tab, 380.0, 395.0).g < 80
+}
+
+test "with reduced motion, the picture holds still" {
+  tab = open_game()
+  tab.set_reduced_motion(true)
+  say(tab, "not")
+  wait(1s)
+  first = color_on_stage(tab, 640.0, 300.0)
+  wait(3s)
+  expect first.b > 100 and color_on_stage(tab, 640.0, 300.0) == first
+}
