@@ -65,6 +65,23 @@ h1 em { color: var(--candle) }
 main { display: grid; grid-template: auto 1fr / minmax(0, 1fr) 320px; gap: 12px 14px; align-items: start }
 aside { grid-area: 1 / 2 / span 2; display: grid; gap: 12px }
 
+/* Every dialog has a header, a middle that scrolls, and a footer. */
+dialog.folio {
+  display: grid;
+  grid-template-rows: auto minmax(0, 1fr) auto;
+  gap: 14px;
+  width: min(920px, 100vw - 16px);
+  max-width: none;
+  max-height: calc(100dvh - 32px);
+  padding: clamp(10px, 2.5vw, 22px);
+  border: 1px solid var(--line);
+  background: var(--panel);
+}
+
+dialog.folio > * { margin: 0 }
+dialog.folio h2 { color: var(--candle); font: 1.9rem / 1.15 var(--font-heading) }
+dialog.folio > footer { display: flex; flex-wrap: wrap; justify-content: end; gap: 8px }
+
 /* The room gives up width on a low screen, so that the bottles stay in view. */
 @media (min-width: 1001px) {
   .page { max-width: clamp(1160px, (100dvh - 270px) * 1080 / 560 + 374px, 1720px) }

@@ -1,9 +1,13 @@
 // The visit that's being played, and the bottles that are in the guest's hand.
 import ./picture/frame { drift_time }
+import ./rules/errands { Errand }
 import ./rules/room { Spot, stride, width }
 import ./rules/scents { Mix, Scent }
 import ./rules/turn { Move }
 import ./rules/visit { Visit, most_bottles }
+
+// The host's last reaction stays in view for this long before the transcripts cover it.
+const last_word_time = 2s
 
 pub var visit = Visit(:sugar)
 
@@ -13,12 +17,18 @@ pub var told = Visit(:sugar)
 
 pub var hand = Mix {}
 
+// What's open in front of the room.
+pub type Sheet = transcripts
+pub var sheet: Sheet? = none
+
 var turn_began = Clock.monotonic()
 
 pub fn seconds_into_turn() -> F64 { F64((Clock.monotonic() - @turn_began).ms()) / 1000.0 }
 
 pub fn can_toggle(scent: Scent) -> Bool {
-  @visit.errand.has_bottle(scent) and (@hand.has(scent) or @hand.size() < most_bottles)
+  @visit.ending() is none
+    and @visit.errand.has_bottle(scent)
+    and (@hand.has(scent) or @hand.size() < most_bottles)
 }
 
 pub fn toggle(scent: Scent) {
@@ -48,4 +58,32 @@ action tell_after_drift() {
 
   await sleep(drift_time)
   @told = @visit
+  if @visit.ending() is none { return }
+  await sleep(last_word_time)
+  if @sheet is none { @sheet = :transcripts }
 }
+
+pub live can_leave = not @visit.turns.is_empty() and @visit.ending() is none
+
+pub fn leave() {
+  if not @can_leave { return }
+  @visit.leave()
+  @told = @visit
+  open_sheet(:transcripts)
+}
+
+pub fn begin(errand: Errand) {
+  tell_after_drift.stop()
+  @visit = Visit(errand)
+  @told = @visit
+  @hand = Mix {}
+  @sheet = none
+}
+
+pub fn open_sheet(sheet: Sheet) {
+  // Someone who has already read the transcripts shouldn't be shown them again.
+  if sheet == :transcripts { tell_after_drift.stop() }
+  @sheet = sheet
+}
+
+pub fn close_sheet() { @sheet = none }

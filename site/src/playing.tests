@@ -25,3 +25,12 @@ pub fn stage_scale(tab: BrowserTab) -> F64 { tab.bounding_box(css("canvas")).wid
 pub fn color_on_stage(tab: BrowserTab, x: F64, y: F64) -> TestColor {
   tab.color_at(css("canvas"), x * stage_scale(tab), y * stage_scale(tab))
 }
+
+// Does the first errand in four turns, and waits for the transcripts.
+pub fn borrow_sugar(tab: BrowserTab) {
+  say(tab, "you me")
+  say(tab, "you gift")
+  take_turn(tab, "Wait")
+  say(tab, "me")
+  wait(2s)
+}

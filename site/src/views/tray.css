@@ -49,6 +49,10 @@
 .pauses { grid-column: 1 / -1; display: flex; gap: 8px }
 .pauses button { flex: 1 1 auto; white-space: nowrap }
 
+.tray.afterward { grid-template-columns: 1fr; place-content: center; justify-items: center; min-height: 182px }
+.afterward p { margin: 0; color: var(--candle); font-size: 1.7rem }
+.afterward .row { justify-content: center }
+
 @media (max-width: 760px) {
   .tray { grid-template-columns: 1fr; padding: 10px }
   .bottles { grid-template-columns: repeat(5, minmax(0, 1fr)) }

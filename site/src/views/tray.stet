@@ -4,10 +4,26 @@ import ../game
 import ../rules/language { meaning }
 import ../rules/room { Casement }
 import ../rules/scents { Scent }
-import ../rules/visit { most_bottles }
+import ../rules/visit { Ending, most_bottles }
+import ../transcripts { headline }
+import ./farewell { Onward }
 import ./words { Quote }
 
 pub view Tray() {
+  if game.told.ending() is some(ending) { <Afterward ending={ending}/> } else { <Controls/> }
+}
+
+view Afterward(ending: Ending) {
+  <section class="tray afterward" aria-label="The visit is over">
+    <p class="quote">{headline(ending)}</p>
+    <div class="row">
+      <button on.click={game.open_sheet(:transcripts)}>"Read the transcripts"</button>
+      <Onward/>
+    </div>
+  </section>
+}
+
+view Controls() {
   <section class="tray" aria-label="Your turn">
     <div class="bottles">
       for scent in Scent.all { <Bottle scent={scent}/> }

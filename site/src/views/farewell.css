@@ -1,0 +1,38 @@
+header { display: grid; justify-items: center; gap: 4px; text-align: center }
+header p { margin: 0 }
+h2 { margin: 0; outline: none }
+.epilogue { font: italic 1.15rem / 1.3 var(--font-heading) }
+.tally { color: var(--faint); font-size: 0.88rem }
+
+/* Two sheets of paper, ruled so that each turn lines up across both. */
+.transcripts { overflow: auto; border-radius: 8px; color: #2e2433; --gutter: 10px }
+.titles, li { display: grid; grid-template-columns: 1fr 1.35fr; gap: var(--gutter); margin: 0 }
+.titles { position: sticky; top: 0; z-index: 1; background: var(--panel) }
+ol { margin: 0; padding: 0; list-style: none }
+
+h3 { margin: 0; padding: 10px 14px 8px; border-bottom: 2px solid #2e243355; border-radius: 8px 8px 0 0; color: inherit; font: 1.15rem var(--font-heading) }
+h3:first-child, .guest { background: #f3ead6 }
+h3:last-child, .host { background: #dfe6d3 }
+
+.line { position: relative; display: grid; align-content: start; gap: 2px; padding: 8px 12px 8px 38px; border-bottom: 1px solid #2e243320 }
+.line p { margin: 0 }
+.line :global(.slips) { color: #544a5c; font-size: 0.8rem }
+.line :global(.chips) { white-space: normal }
+.turn { position: absolute; top: 11px; left: 8px; width: 20px; color: #6a5f6e; font-size: 0.8rem; text-align: right }
+.said { font-size: 1.12rem }
+.quiet { color: #62576a; font-size: 0.95rem }
+.garbled .said :global(.quote) { text-decoration: underline wavy #b5482c 1px; text-underline-offset: 4px }
+.reply { color: #544a5c; font-size: 0.88rem }
+.reply :global(.quote) { font-size: 1rem }
+.gain { color: #27622c }
+.loss { color: #9c2c18 }
+
+.copy { margin-right: auto }
+
+@media (max-width: 600px) {
+  .transcripts { --gutter: 4px }
+  h3 { padding-inline: 8px; font-size: 1rem }
+  .line { padding: 6px 6px 6px 24px }
+  .turn { top: 9px; left: 0; width: 18px }
+  .said { font-size: 1rem }
+}

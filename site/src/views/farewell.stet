@@ -1,0 +1,95 @@
+// The end of a visit: how it turned out, and the two transcripts side by side.
+import icons { Icon }
+import widgets/dialog
+import ../game
+import ../narration { deed, signed, slips }
+import ../rules/seals { seals_for }
+import ../rules/turn { Turn }
+import ../rules/visit { Ending, Visit }
+import ../transcripts { as_text, epilogue, headline, tally }
+import ./seal_views { Seals }
+import ./words { Quote, Saying, Slips }
+
+pub view Farewell(visit: Visit, ending: Ending) {
+  <dialog.Dialog class="folio" aria-label="Transcripts" on.close={game.close_sheet()}>
+    <header>
+      <h2 tabindex="-1" autofocus>{headline(ending)}</h2>
+      <p class="epilogue">{epilogue(visit, ending)}</p>
+      <p class="tally">{tally(visit)}</p>
+      if visit.errand != :social_call { <Seals errand={visit.errand} earned={seals_for(visit)}/> }
+    </header>
+    <div class="transcripts">
+      <div class="titles"><h3>"Your transcript"</h3><h3>"Osmund's transcript"</h3></div>
+      <ol>
+        for turn in visit.turns key turn.number {
+          <li><GuestLine turn={turn}/><HostLine turn={turn}/></li>
+        }
+      </ol>
+    </div>
+    <footer>
+      <CopyButton text={as_text(visit)}/>
+      <button class="ghost" on.click={game.close_sheet()}>"Look at the room"</button>
+      <Onward/>
+    </footer>
+  </dialog.Dialog>
+}
+
+view GuestLine(turn: Turn) {
+  <div class="line guest">
+    <span class="turn">"{turn.number} "</span>
+    if turn.move is :say(mix) {
+      <p class="said"><Saying mix={mix}/></p>
+    } else {
+      <p class="said quiet">"I {deed(turn)}."</p>
+    }
+  </div>
+}
+
+view HostLine(turn: Turn) {
+  <div class="line host" class.garbled={turn.is_garbled()}>
+    <span class="turn">"{turn.number} "</span>
+    if turn.smelled.is_empty() {
+      <p class="said quiet">"I smelled nothing."</p>
+    } else {
+      <p class="said"><span class="sr-only">"Osmund smelled "</span><Saying mix={turn.smelled}/></p>
+    }
+    if not slips(turn).is_empty() { <Slips slips={slips(turn)}/> }
+    if turn.reaction.answer != :silence {
+      <p class="reply">
+        "I answered " <Quote phrase={turn.reaction.answer}/>
+        if turn.reaction.feeling == :convinced { " " <b class="gain">"Point taken."</b> }
+        if turn.trust_change() != 0 {
+          " "
+          <b class={if turn.trust_change() > 0 { "gain" } else { "loss" }}>
+            "Trust {signed(turn.trust_change())}."
+          </b>
+        }
+      </p>
+    }
+  </div>
+}
+
+view CopyButton(text: Text) {
+  var label = "Copy both"
+
+  <button
+    class="ghost copy"
+    aria-live="polite"
+    on.click={@label = if await Clipboard.write(text) { "Copied" } else { "Couldn't copy" }}
+  >
+    <Icon name={icons.clipboard_copy}/>
+    {@label}
+  </button>
+}
+
+// The buttons that lead on from a visit that has ended.
+pub view Onward() {
+  live next = if game.visit.ending() == :agreed { game.visit.errand.next() } else { none }
+
+  <button class.primary={@next is none} on.click={game.begin(game.visit.errand)}>
+    "Try again"
+  </button>
+  if @next is some(errand) {
+    <button class="primary" on.click={game.begin(errand)}>"Next: {errand.title}"</button>
+  }
+}

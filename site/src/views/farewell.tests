@@ -1,0 +1,90 @@
+import test_tabs { css, role, wait }
+import ../playing { borrow_sugar, open_game, say, take_turn }
+
+with test_tabs
+
+test "a visit ends with what the guest meant beside what the host smelled" {
+  tab = open_game()
+  borrow_sugar(tab)
+  expect tab.texts(css("dialog h2")) == ["An understanding"]
+  expect tab.texts(css(".guest .said"))
+    == ["“We are friends.” you me", "“A gift for you.” you gift", "I waited.", "“It's me.” me"]
+  expect tab.texts(css(".host .said")) == [
+    "Osmund smelled “We are friends.” you me",
+    "Osmund smelled “Let's trade.” you me gift",
+    "Osmund smelled “A gift for you.” you gift",
+    "Osmund smelled “A gift for me, please.” me gift",
+  ]
+  expect tab.texts(css(".reply")) == [
+    "I answered “We are friends.” Point taken. Trust +2.",
+    "I answered “Ooh, a present!” Trust +1.",
+    "I answered “It's me.” Point taken. Trust +2.",
+    "I answered “A gift for you.” Point taken.",
+  ]
+  expect tab.texts(css(".host.garbled .turn")) == ["2", "4"]
+  expect tab.texts(css(".seal"))
+    == ["Earned: Agreed", "Earned: Within 5 turns", "Not earned: With full trust"]
+}
+
+test "an agreement leads on to the next errand, in clean air" {
+  tab = open_game()
+  borrow_sugar(tab)
+  tab.click(css("dialog .primary"))
+  expect tab.texts(css("h2")) == ["The Trampled Mushrooms"]
+  expect tab.texts(css(".turns-left")) == ["18 turns left"]
+  expect tab.texts(css(".levels .number")) == ["0", "0", "0", "0", "0"]
+}
+
+test "a guest who's thrown out can reread the transcripts, and try again" {
+  tab = open_game()
+  say(tab, "you me danger")
+  wait(2s)
+  expect tab.texts(css("dialog h2")) == ["Shown the door"]
+  tab.press("escape")
+  expect tab.texts(css(".tray button")) == ["Read the transcripts", "Try again"]
+  tab.click("Read the transcripts")
+  tab.click(css("dialog .primary"))
+  expect tab.texts(css(".standing")) == ["Trust 3 needs 6 to agree"]
+}
+
+test "trying again before the transcripts appear doesn't bring them up in the new visit" {
+  tab = open_game()
+  say(tab, "you me danger")
+  tab.click("Try again")
+  say(tab, "you me danger")
+  wait(1s)
+  expect tab.count(css("dialog")) == 0
+  wait(1s)
+  expect tab.count(css("dialog")) == 1
+}
+
+test "saying goodbye while the air drifts keeps that last turn" {
+  tab = open_game()
+  expect tab.is_disabled("Say goodbye")
+  tab.click(role(:button, "gift"))
+  tab.click("Uncork")
+  tab.click("Say goodbye")
+  expect tab.texts(css(".epilogue"))
+    == ["Osmund will remember your parting words: “Ooh, a present!”"]
+  tab.click("Copy both")
+  expect tab.is_visible("Copied")
+  expect tab.copied()?.contains("1. I smelled “Ooh, a present!” (gift)") == true
+}
+
+test "the visit ends when the candle does" {
+  tab = open_game()
+  for _ in 0..13 { tab.click("Wait") }
+  take_turn(tab, "Wait")
+  wait(2s)
+  expect tab.texts(css("dialog h2")) == ["The candle has gone out"]
+  expect tab.count(css(".transcripts li")) == 14
+}
+
+test "transcripts that were opened early and closed stay closed" {
+  tab = open_game()
+  say(tab, "you me danger")
+  tab.click("Read the transcripts")
+  tab.click("Look at the room")
+  wait(3s)
+  expect tab.count(css("dialog")) == 0
+}
