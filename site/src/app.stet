@@ -2,6 +2,7 @@ import icons { Icon }
 import ./game
 import ./views/briefing { Briefing, Gauges }
 import ./views/captions { Captions }
+import ./views/errand_list { ErrandList }
 import ./views/farewell { Farewell }
 import ./views/room_view { Room }
 import ./views/tray { Tray }
@@ -10,6 +11,10 @@ view Page() {
   <div class="page dark">
     <header>
       <h1>"Still Hanging " <em>"in the Air"</em></h1>
+      <button class="ghost" on.click={game.open_sheet(:errands)}>
+        <Icon name={icons.scroll_text}/>
+        <span>"Errands"</span>
+      </button>
     </header>
     <main>
       <div class="stage">
@@ -26,8 +31,15 @@ view Page() {
         </button>
       </aside>
     </main>
-    if game.sheet == :transcripts and game.told.ending() is some(ending) {
+    if game.sheet is some(sheet) { <OpenSheet sheet={sheet}/> }
+  </div>
+}
+
+view OpenSheet(sheet: game.Sheet) {
+  match sheet {
+    :transcripts => if game.told.ending() is some(ending) {
       <Farewell visit={game.told} ending={ending}/>
     }
-  </div>
+    :errands => <ErrandList/>
+  }
 }

@@ -1,5 +1,7 @@
 // The visit that's being played, and the bottles that are in the guest's hand.
+import storage
 import ./picture/frame { drift_time }
+import ./rules/diary { Bookmark, Diary }
 import ./rules/errands { Errand }
 import ./rules/room { Spot, stride, width }
 import ./rules/scents { Mix, Scent }
@@ -9,19 +11,26 @@ import ./rules/visit { Visit, most_bottles }
 // The host's last reaction stays in view for this long before the transcripts cover it.
 const last_word_time = 2s
 
-pub var visit = Visit(:sugar)
+live saved_diary = storage.slot("diary", Diary {})
+pub live diary = @saved_diary.value
+
+// It's only read as the page opens, so another tab can't change the visit under the player.
+live bookmark = storage.slot("visit", Bookmark {})
+
+pub var visit = @bookmark.value.resume()
 
 // The visit as far as the words on the page tell it. It's a turn behind while the air drifts, so
 // that nothing gives away what the host is about to smell.
-pub var told = Visit(:sugar)
+pub var told = @visit
 
 pub var hand = Mix {}
 
 // What's open in front of the room.
-pub type Sheet = transcripts
+pub type Sheet = transcripts | errands
 pub var sheet: Sheet? = none
 
-var turn_began = Clock.monotonic()
+// A visit that has been resumed shows its last turn as over.
+var turn_began = Clock.monotonic() - 1m
 
 pub fn seconds_into_turn() -> F64 { F64((Clock.monotonic() - @turn_began).ms()) / 1000.0 }
 
@@ -50,6 +59,7 @@ pub fn play(move: Move) {
   _ = @visit.play(move)
   if move is :say(_) { @hand = Mix {} }
   @turn_began = Clock.monotonic()
+  save()
   tell_after_drift()
 }
 
@@ -68,6 +78,7 @@ pub live can_leave = not @visit.turns.is_empty() and @visit.ending() is none
 pub fn leave() {
   if not @can_leave { return }
   @visit.leave()
+  save()
   @told = @visit
   open_sheet(:transcripts)
 }
@@ -75,9 +86,16 @@ pub fn leave() {
 pub fn begin(errand: Errand) {
   tell_after_drift.stop()
   @visit = Visit(errand)
+  save()
   @told = @visit
   @hand = Mix {}
   @sheet = none
+}
+
+fn save() {
+  latest = @visit
+  @bookmark.set(Bookmark.of(latest))
+  @saved_diary.change(it => it.record(latest))
 }
 
 pub fn open_sheet(sheet: Sheet) {

@@ -34,3 +34,8 @@ pub fn borrow_sugar(tab: BrowserTab) {
   say(tab, "me")
   wait(2s)
 }
+
+pub fn choose_errand(tab: BrowserTab, title: Str) {
+  tab.click(role(:button, "Errands"))
+  tab.click(css(".errand", showing: title))
+}

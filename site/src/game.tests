@@ -1,0 +1,41 @@
+import test_tabs { css, open_blank_tab }
+import ./playing { borrow_sugar, choose_errand, open_game, say, take_turn }
+
+with test_tabs
+
+test "a reload keeps the visit, with all that was hanging in the air" {
+  tab = open_game()
+  choose_errand(tab, "The Trampled Mushrooms")
+  say(tab, "me danger not")
+  tab.reload()
+  expect tab.texts(css(".smelled")) == ["Osmund smelled “I am dangerous.” me danger"]
+  take_turn(tab, "Wait")
+  expect tab.texts(css(".smelled")) == ["Osmund smelled “I meant no harm.” me danger not"]
+}
+
+test "two tabs each keep their own visit, and share the seals" {
+  set_time_limit(120s)
+  first = open_game()
+  second = open_game()
+  choose_errand(second, "The Bad Jam")
+  borrow_sugar(first)
+  take_turn(second, "Wait")
+  expect second.texts(css(".turns-left")) == ["19 turns left"]
+  second.click("Errands")
+  expect second.count(css(".earned")) == 2
+}
+
+test "a damaged save starts the first errand" {
+  tab = open_blank_tab()
+  tab.store(:local, "visit", `{"errand": "jam", "moves": [{"walk": {"x": -5, "y": 0}}]}`)
+  tab.store(:local, "diary", "not JSON")
+  tab.visit("/")
+  expect tab.texts(css("h2")) == ["A Cup of Sugar"]
+}
+
+test "the game goes on when nothing can be saved" {
+  tab = open_game()
+  tab.set_storage_full(true)
+  say(tab, "you me")
+  expect tab.texts(css(".done .task")) == ["Say hello"]
+}

@@ -1,0 +1,53 @@
+// What's kept between sittings: the seals and phrases collected, and the visit in progress.
+import json { Json }
+import ./errands { Errand }
+import ./language { Phrase }
+import ./scents { Mix }
+import ./seals { Seal, seals_for }
+import ./turn { Move }
+import ./visit { Visit, replay }
+
+pub data Award { errand: Errand, seal: Seal }
+pub Award is Json
+
+// `smelled` has each set of scents that the host has ever smelled.
+pub data Diary { awards: List<Award> = [], smelled: List<Mix> = [] }
+pub Diary is Json
+
+// It does no harm to record the same visit again as it goes on.
+pub fn Diary.record(edit self, visit: Visit) {
+  // A bad visit never costs a seal.
+  claim every award in old @awards { @awards.has(award) }
+
+  awards = seals_for(visit).map(seal => Award { errand: visit.errand, seal })
+  @awards += awards.filter(award => not @awards.has(award))
+  for turn in visit.turns {
+    if not turn.smelled.is_empty() and not @smelled.has(turn.smelled) {
+      @smelled.push(turn.smelled)
+    }
+  }
+}
+
+pub fn Diary.seals(self, errand: Errand) -> List<Seal> {
+  Seal.all.filter(seal => @awards.has(Award { errand, seal }))
+}
+
+pub fn Diary.has_smelled(self, phrase: Phrase) -> Bool { @smelled.has(phrase.mix()) }
+
+// Only the moves are saved, so a transcript can't come from anywhere but the rules.
+pub data Bookmark { errand: Errand = :sugar, moves: List<Move> = [], has_left: Bool = false }
+pub Bookmark is Json
+
+pub fn Bookmark.of(visit: Visit) -> Bookmark {
+  Bookmark {
+    errand: visit.errand,
+    moves: visit.turns.map(turn => turn.move),
+    has_left: visit.has_left,
+  }
+}
+
+pub fn Bookmark.resume(self) -> Visit {
+  var visit = replay(@errand, @moves)
+  if @has_left { visit.leave() }
+  visit
+}
