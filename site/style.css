@@ -79,7 +79,7 @@ dialog.folio {
 }
 
 dialog.folio > * { margin: 0 }
-dialog.folio h2 { color: var(--candle); font: 1.9rem / 1.15 var(--font-heading) }
+dialog.folio h2 { margin: 0; outline: none; color: var(--candle); font: 1.9rem / 1.15 var(--font-heading) }
 dialog.folio > footer { display: flex; flex-wrap: wrap; justify-content: end; gap: 8px }
 
 /* The room gives up width on a low screen, so that the bottles stay in view. */

@@ -4,6 +4,7 @@ import ./views/briefing { Briefing, Gauges }
 import ./views/captions { Captions }
 import ./views/errand_list { ErrandList }
 import ./views/farewell { Farewell }
+import ./views/phrasebook { Phrasebook }
 import ./views/room_view { Room }
 import ./views/tray { Tray }
 
@@ -14,6 +15,10 @@ view Page() {
       <button class="ghost" on.click={game.open_sheet(:errands)}>
         <Icon name={icons.scroll_text}/>
         <span>"Errands"</span>
+      </button>
+      <button class="ghost" on.click={game.open_sheet(:phrasebook)}>
+        <Icon name={icons.book_open}/>
+        <span>"Phrasebook"</span>
       </button>
     </header>
     <main>
@@ -41,5 +46,6 @@ view OpenSheet(sheet: game.Sheet) {
       <Farewell visit={game.told} ending={ending}/>
     }
     :errands => <ErrandList/>
+    :phrasebook => <Phrasebook/>
   }
 }

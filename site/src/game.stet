@@ -26,7 +26,7 @@ pub var told = @visit
 pub var hand = Mix {}
 
 // What's open in front of the room.
-pub type Sheet = transcripts | errands
+pub type Sheet = transcripts | errands | phrasebook
 pub var sheet: Sheet? = none
 
 // A visit that has been resumed shows its last turn as over.

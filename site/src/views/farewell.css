@@ -1,6 +1,5 @@
 header { display: grid; justify-items: center; gap: 4px; text-align: center }
 header p { margin: 0 }
-h2 { margin: 0; outline: none }
 .epilogue { font: italic 1.15rem / 1.3 var(--font-heading) }
 .tally { color: var(--faint); font-size: 0.88rem }
 

@@ -13,15 +13,20 @@ var pointed: Move? = none
 live offered: Move? = if @pointed is some(move) and game.visit.allows(move) { move } else { none }
 
 pub view Room() {
-  <canvas
-    role="img"
-    aria-label="Osmund's parlor. You stand on a rug, and scents drift between you and Osmund."
+  // Pointing is a convenience. The tray and the keys make the same kinds of move.
+  <div
+    role="presentation"
     class.clickable={@offered is not none}
-    on.mount={await animate(element)}
     on.pointermove={@pointed = if event.touch { none } else { move_under(event) }}
     on.pointerleave={@pointed = none}
     on.click={if move_under(event) is some(move) { game.play(move) }}
-  ></canvas>
+  >
+    <canvas
+      role="img"
+      aria-label="Osmund's parlor. You stand on a rug, and scents drift between you and Osmund."
+      on.mount={await animate(element)}
+    ></canvas>
+  </div>
 }
 
 fn move_under(event: PointerEvent) -> Move? {
