@@ -1,25 +1,26 @@
 import icons { Icon }
 import ./game
+import ./keys
 import ./views/briefing { Briefing, Gauges }
 import ./views/captions { Captions }
 import ./views/errand_list { ErrandList }
 import ./views/farewell { Farewell }
+import ./views/help { Help }
 import ./views/phrasebook { Phrasebook }
 import ./views/room_view { Room }
 import ./views/tray { Tray }
 
 view Page() {
-  <div class="page dark">
+  <div class="page dark" on.keydown={keys.press(event)}>
     <header>
       <h1>"Still Hanging " <em>"in the Air"</em></h1>
-      <button class="ghost" on.click={game.open_sheet(:errands)}>
-        <Icon name={icons.scroll_text}/>
-        <span>"Errands"</span>
-      </button>
-      <button class="ghost" on.click={game.open_sheet(:phrasebook)}>
+      <SheetButton sheet={:errands} label="Errands"><Icon name={icons.scroll_text}/></SheetButton>
+      <SheetButton sheet={:phrasebook} label="Phrasebook">
         <Icon name={icons.book_open}/>
-        <span>"Phrasebook"</span>
-      </button>
+      </SheetButton>
+      <SheetButton sheet={:help} label="How to play">
+        <Icon name={icons.circle_question_mark}/>
+      </SheetButton>
     </header>
     <main>
       <div class="stage">
@@ -40,6 +41,13 @@ view Page() {
   </div>
 }
 
+view SheetButton(sheet: game.Sheet, label: Str, children: view()) {
+  <button class="ghost" aria-label={label} on.click={game.open_sheet(sheet)}>
+    children()
+    <span class="wide-only">{label}</span>
+  </button>
+}
+
 view OpenSheet(sheet: game.Sheet) {
   match sheet {
     :transcripts => if game.told.ending() is some(ending) {
@@ -47,5 +55,6 @@ view OpenSheet(sheet: game.Sheet) {
     }
     :errands => <ErrandList/>
     :phrasebook => <Phrasebook/>
+    :help => <Help/>
   }
 }

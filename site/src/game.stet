@@ -3,7 +3,7 @@ import storage
 import ./picture/frame { drift_time }
 import ./rules/diary { Bookmark, Diary }
 import ./rules/errands { Errand }
-import ./rules/room { Spot, stride, width }
+import ./rules/room { nearest_on_rug, stride }
 import ./rules/scents { Mix, Scent }
 import ./rules/turn { Move }
 import ./rules/visit { Visit, most_bottles }
@@ -26,7 +26,7 @@ pub var told = @visit
 pub var hand = Mix {}
 
 // What's open in front of the room.
-pub type Sheet = transcripts | errands | phrasebook
+pub type Sheet = transcripts | errands | phrasebook | help
 pub var sheet: Sheet? = none
 
 // A visit that has been resumed shows its last turn as over.
@@ -46,10 +46,10 @@ pub fn toggle(scent: Scent) {
 
 pub fn uncork() { play(:say(@hand)) }
 
-// A step toward the host if `direction` is 1, and away from it if it's -1.
-pub fn step_across(direction: Int) -> Move {
+// A stride in a direction, where (1, 0) is toward the host.
+pub fn step(across: Int, along: Int) -> Move {
   guest = @visit.now().guest
-  :walk(Spot { ..guest, x: (guest.x + direction * stride).clamp(0, width) })
+  :walk(nearest_on_rug(guest.x + across * stride, guest.y + along * stride))
 }
 
 // A move that's made while the air is still drifting cuts that drift short, and is never lost.

@@ -4,6 +4,7 @@ import ../game
 import ../rules/language { meaning }
 import ../rules/room { Casement }
 import ../rules/scents { Scent }
+import ../rules/turn { Move }
 import ../rules/visit { Ending, most_bottles }
 import ../transcripts { headline }
 import ./farewell { Onward }
@@ -94,30 +95,19 @@ view Bottle(scent: Scent) {
 
 view Pauses() {
   <div class="pauses">
-    <button class="wait" disabled={not game.visit.allows(:wait)} on.click={game.play(:wait)}>
-      <Icon name={icons.hourglass}/>
-      "Wait"
-    </button>
-    <button
-      disabled={not game.visit.allows(game.step_across(-1))}
-      on.click={game.play(game.step_across(-1))}
-    >
-      <Icon name={icons.arrow_left}/>
-      "Step back"
-    </button>
-    <button
-      disabled={not game.visit.allows(game.step_across(1))}
-      on.click={game.play(game.step_across(1))}
-    >
-      <Icon name={icons.arrow_right}/>
-      "Step closer"
-    </button>
+    <MoveButton move={:wait}><Icon name={icons.hourglass}/>"Wait"</MoveButton>
+    <MoveButton move={game.step(-1, 0)}><Icon name={icons.arrow_left}/>"Step back"</MoveButton>
+    <MoveButton move={game.step(1, 0)}><Icon name={icons.arrow_right}/>"Step closer"</MoveButton>
     for window in Casement.all {
-      <button disabled={not game.visit.allows(:swing(window))} on.click={game.play(:swing(window))}>
+      <MoveButton move={:swing(window)}>
         <Icon name={icons.wind}/>
         if game.visit.now().windows.is_open(window) { "Shut " } else { "Open " }
         "{window.name} window"
-      </button>
+      </MoveButton>
     }
   </div>
+}
+
+view MoveButton(move: Move, children: view()) {
+  <button disabled={not game.visit.allows(move)} on.click={game.play(move)}>children()</button>
 }
