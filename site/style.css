@@ -54,8 +54,8 @@
 
 .page { margin: 0 auto; padding: 0 20px 20px }
 
-.page > header { display: flex; align-items: center; gap: 4px; min-height: 56px }
-h1 { margin: 0 auto 0 0; font-size: 1.6rem; font-weight: 400; letter-spacing: 0 }
+.page > header { display: flex; align-items: center; min-height: 52px }
+h1 { margin: 0 auto 0 0; font-size: clamp(1.1rem, 5vw, 1.6rem); font-weight: 400; letter-spacing: 0 }
 h1 em { color: var(--candle) }
 
 .stage { position: relative; container-type: inline-size }

@@ -1,5 +1,5 @@
-import test_tabs { css, open_tab, wait }
-import ./playing { color_on_stage, open_game, say, take_turn }
+import test_tabs { css, open_tab, role, wait }
+import ./playing { choose_errand, color_on_stage, open_game, say, take_turn }
 
 with test_tabs
 
@@ -31,4 +31,18 @@ test "the fronds light up for the scents that are smelled" {
   // The trunk's tip is at 814, 335. The middle frond is for gift, and the last is for not.
   expect color_on_stage(tab, 940.0, 137.0).r > 230
   expect color_on_stage(tab, 999.0, 166.0).b < 160
+}
+
+test "the page fits a phone, and the bottles stay put as the captions come and go" {
+  tab = open_game()
+  tab.resize(375, 740)
+  choose_errand(tab, "The Hedge Treaty")
+  tray = tab.bounding_box(css(".tray"))
+  say(tab, "gift not")
+  say(tab, "you me danger")
+  expect tab.texts(css(".smelled .chip")).size == 5
+  expect tab.bounding_box(css(".tray")) == tray
+  expect not tab.overflows_horizontally(css("html"))
+  tab.click(role(:button, "Say goodbye"))
+  expect not tab.overflows_horizontally(css(".transcripts"))
 }

@@ -54,16 +54,18 @@ pub fn react(mind: Mind, agenda: Agenda, heard: Phrase) -> Reaction {
 
 // A point that comes in its turn gives no offense, even if it's bad news or a request.
 fn consider(mind: Mind, agenda: Agenda, point: Point) -> Reaction {
-  is_last = mind.points_made + 1 == agenda.points.size
-  if is_last and mind.trust < agenda.trust_needed {
-    return Reaction { feeling: :unconvinced, answer: :no, mind }
-  }
+  if mind.is_too_wary(agenda) { return Reaction { feeling: :unconvinced, answer: :no, mind } }
 
   persuaded = Mind { ..mind.warmed_by(point.phrase), points_made: mind.points_made + 1 }
   Reaction { feeling: :convinced, answer: point.answer, mind: persuaded }
 }
 
-pub fn Mind.is_new_kindness(self, phrase: Phrase) -> Bool {
+// Whether only the last point is left, and the host would refuse it.
+pub fn Mind.is_too_wary(self, agenda: Agenda) -> Bool {
+  @points_made + 1 == agenda.points.size and @trust < agenda.trust_needed
+}
+
+fn Mind.is_new_kindness(self, phrase: Phrase) -> Bool {
   phrase.warmth > 0 and not @kindnesses.has(phrase)
 }
 

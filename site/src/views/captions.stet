@@ -11,7 +11,7 @@ pub view Captions() {
       if game.told.turns.size == turn.number { <Outcome turn={turn}/> }
     } else {
       <p class="caption welcome">
-        <span class="quote">"Osmund speaks only in smells."</span>
+        <span class="quote">"Your neighbor Osmund speaks only in smells."</span>
         <small>"Whatever you uncork stays in the room, and joins in with what you say next."</small>
       </p>
     }
@@ -22,7 +22,7 @@ view Meant(turn: Turn) {
   <p class="caption meant">
     if turn.move is :say(mix) {
       <small>"Turn {turn.number}: you meant "</small>
-      <Saying mix={mix}/>
+      <span class="saying"><Saying mix={mix}/></span>
     } else {
       <small>"Turn {turn.number}: you "</small>
       <span class="quote">"{deed(turn)}."</span>
@@ -36,7 +36,7 @@ view Outcome(turn: Turn) {
     if turn.smelled.is_empty() {
       <span class="quote">"nothing."</span>
     } else {
-      <Saying mix={turn.smelled}/>
+      <span class="saying"><Saying mix={turn.smelled}/></span>
     }
   </p>
   <p class="caption answered feeling-{turn.reaction.feeling.name}">
@@ -45,7 +45,9 @@ view Outcome(turn: Turn) {
       if turn.trust_change() != 0 { " (trust {signed(turn.trust_change())})" }
       ". "
     </small>
-    if turn.reaction.answer != :silence { <Saying mix={turn.reaction.answer.mix()}/> }
+    if turn.reaction.answer != :silence {
+      <span class="saying"><Saying mix={turn.reaction.answer.mix()}/></span>
+    }
   </p>
   if not slips(turn).is_empty() { <div class="why"><Slips slips={slips(turn)}/></div> }
 }

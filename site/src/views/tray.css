@@ -42,7 +42,7 @@
 
 .remark { display: grid; grid-template: 1fr auto / auto 1fr; gap: 6px 14px; align-items: center; text-align: center }
 .turns-left { order: 1; display: flex; gap: 4px; align-items: center; margin: 0; color: var(--candle); font-size: 0.88rem }
-.meaning { grid-column: 1 / -1; display: grid; align-content: center; min-height: 3.6rem; margin: 0; font-size: 1.3rem }
+.meaning { grid-column: 1 / -1; display: grid; align-content: center; min-height: 4rem; margin: 0; font-size: 1.25rem; line-height: 1.25 }
 .meaning small { color: var(--faint); font-size: 0.85rem }
 .remark button { order: 2; min-height: 44px; font-size: 1.05rem }
 
@@ -54,10 +54,10 @@
 .afterward .row { justify-content: center }
 
 @media (max-width: 760px) {
-  .tray { grid-template-columns: 1fr; padding: 10px }
+  .tray { grid-template-columns: 1fr; gap: 6px; padding: 8px }
   .bottles { grid-template-columns: repeat(5, minmax(0, 1fr)) }
   .bottle svg { width: 38px; height: 48px }
   .bottle small { font-size: 0.66rem }
-  .meaning { min-height: 2.8rem; font-size: 1.1rem }
+  .meaning { min-height: 3.8rem; font-size: 1.05rem }
   .pauses { flex-wrap: wrap }
 }

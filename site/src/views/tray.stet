@@ -8,7 +8,7 @@ import ../rules/turn { Move }
 import ../rules/visit { Ending, most_bottles }
 import ../transcripts { headline }
 import ./farewell { Onward }
-import ./words { Quote }
+import ./words { Quote, Saying }
 
 pub view Tray() {
   if game.told.ending() is some(ending) { <Afterward ending={ending}/> } else { <Controls/> }
@@ -36,7 +36,7 @@ view Controls() {
       </p>
       <p class="meaning" aria-live="polite">
         if game.hand.is_empty() {
-          <small>"Pick up to {most_bottles} bottles to make a remark."</small>
+          <Prompt/>
         } else {
           <small>"You mean "</small>
           <Quote phrase={meaning(game.hand)}/>
@@ -54,8 +54,26 @@ view Controls() {
   </section>
 }
 
+// It keeps the next point beside the bottles, since on a phone the errand is out of sight.
+view Prompt() {
+  live agenda = game.told.errand.agenda()
+  live mind = game.told.now().mind
+
+  if @agenda.points.get(@mind.points_made) is some(point) {
+    if @mind.is_too_wary(@agenda) {
+      <small>"Trust is {@mind.trust}, and your last point needs {@agenda.trust_needed}. "</small>
+      <span class="quote">"Say something kind and new."</span>
+    } else {
+      <small>"Pick up to {most_bottles} bottles. Osmund needs to smell "</small>
+      <span><Saying mix={point.phrase.mix()}/></span>
+    }
+  } else {
+    <small>"Pick up to {most_bottles} bottles to make a remark."</small>
+  }
+}
+
 table character(scent: Scent) -> Str {
-  :you    => "gone at once"
+  :you    => "fleeting"
   :me     => "light"
   :gift   => "clings"
   :danger => "fast, sharp"

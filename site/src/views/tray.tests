@@ -1,5 +1,5 @@
 import test_tabs { css, role }
-import ../playing { open_game, say, take_turn }
+import ../playing { choose_errand, open_game, say, take_turn }
 
 with test_tabs
 
@@ -49,4 +49,16 @@ test "every kind of move burns a turn" {
   say(tab, "you")
   for button in ["Wait", "Step back", "Open left window"] { take_turn(tab, button) }
   expect tab.texts(css(".turns-left")) == ["10 turns left"]
+}
+
+test "with an empty hand, the tray gives the next point, or says that trust is short" {
+  tab = open_game()
+  choose_errand(tab, "The Bad Jam")
+  say(tab, "gift danger")
+  expect tab.texts(css(".meaning"))
+    == ["Pick up to 3 bottles. Osmund needs to smell “It wasn't me.” me not"]
+  for button in ["Step closer", "Wait", "Wait"] { take_turn(tab, button) }
+  say(tab, "me not")
+  expect tab.texts(css(".meaning"))
+    == ["Trust is 4, and your last point needs 7. Say something kind and new."]
 }
