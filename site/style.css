@@ -56,6 +56,7 @@
 
 .page > header { display: flex; align-items: center; min-height: 52px }
 h1 { margin: 0 auto 0 0; font-size: clamp(1.1rem, 5vw, 1.6rem); font-weight: 400; letter-spacing: 0 }
+.sound:not(:hover) { background: none; color: inherit }
 h1 em { color: var(--candle) }
 
 .stage { position: relative; container-type: inline-size }

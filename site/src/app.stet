@@ -1,6 +1,7 @@
 import icons { Icon }
 import ./game
 import ./keys
+import ./sound
 import ./views/briefing { Briefing, Gauges }
 import ./views/captions { Captions }
 import ./views/errand_list { ErrandList }
@@ -21,6 +22,14 @@ view Page() {
       <SheetButton sheet={:help} label="How to play">
         <Icon name={icons.circle_question_mark}/>
       </SheetButton>
+      <button
+        class="ghost icon sound"
+        aria-label="Sound"
+        aria-pressed={sound.is_on}
+        on.click={sound.toggle()}
+      >
+        <Icon name={if sound.is_on { icons.volume_2 } else { icons.volume_x }}/>
+      </button>
     </header>
     <main>
       <div class="stage">

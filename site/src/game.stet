@@ -7,6 +7,7 @@ import ./rules/room { nearest_on_rug, stride }
 import ./rules/scents { Mix, Scent }
 import ./rules/turn { Move }
 import ./rules/visit { Visit, most_bottles }
+import ./sound
 
 // The host's last reaction stays in view for this long before the transcripts cover it.
 const last_word_time = 2s
@@ -41,7 +42,9 @@ pub fn can_toggle(scent: Scent) -> Bool {
 }
 
 pub fn toggle(scent: Scent) {
-  if can_toggle(scent) { @hand = @hand.toggled(scent) }
+  if not can_toggle(scent) { return }
+  @hand = @hand.toggled(scent)
+  if @hand.has(scent) { sound.clink(scent) }
 }
 
 pub fn uncork() { play(:say(@hand)) }
@@ -57,7 +60,11 @@ pub fn play(move: Move) {
   if not @visit.allows(move) { return }
   @told = @visit
   _ = @visit.play(move)
-  if move is :say(_) { @hand = Mix {} }
+  if move is :say(bottles) {
+    @hand = Mix {}
+    sound.pop(bottles)
+  }
+
   @turn_began = Clock.monotonic()
   save()
   tell_after_drift()
@@ -68,6 +75,7 @@ action tell_after_drift() {
 
   await sleep(drift_time)
   @told = @visit
+  if @told.turns.last() is some(turn) { sound.chord(turn.smelled) }
   if @visit.ending() is none { return }
   await sleep(last_word_time)
   if @sheet is none { @sheet = :transcripts }
