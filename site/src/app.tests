@@ -11,6 +11,7 @@ test "the parlor is painted" {
 
 test "a cloud is painted where it has drifted to, and is gone once it has faded" {
   tab = open_game()
+  choose_errand(tab, "The Trampled Mushrooms")
   wait(1s)
   bare = color_on_stage(tab, 570.0, 340.0)
   say(tab, "not")

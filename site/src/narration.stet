@@ -60,6 +60,6 @@ fn stray(turn: Turn, scent: Scent) -> Text {
 }
 
 fn origin(source: Source) -> Text {
-  if source.speaker == :host { return "its own, from turn {source.turn}" }
-  if source.turn == 0 { "left from yesterday" } else { "left from turn {source.turn}" }
+  when = if source.turn == 0 { "yesterday" } else { "turn {source.turn}" }
+  if source.speaker == :host { "its own, from {when}" } else { "left from {when}" }
 }

@@ -34,8 +34,8 @@ pub fn tags_for(wisps: [Wisp], size: F64) -> List<Tag> {
 }
 
 fn whose(source: Source) -> Text {
-  if source.speaker == :host { return "Osmund's" }
-  if source.turn == 0 { "yesterday" } else { "turn {source.turn}" }
+  if source.turn == 0 { return "yesterday" }
+  if source.speaker == :host { "Osmund's" } else { "turn {source.turn}" }
 }
 
 fn Tag.overlaps(self, other: Tag, size: F64) -> Bool {

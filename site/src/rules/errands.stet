@@ -1,6 +1,6 @@
 // The reasons for calling on Osmund. Each one brings out something new about the air.
 import json { Json }
-import ./air { Cloud, Source }
+import ./air { Cloud, Radius, Source, Speaker }
 import ./host { Agenda, Point, Trust }
 import ./room { Spot }
 import ./scents { Scent }
@@ -77,18 +77,29 @@ pub fn Errand.has_bottle(self, scent: Scent) -> Bool {
 
 // What's still hanging in the air as the guest comes in.
 pub fn Errand.leftovers(self) -> List<Cloud> {
-  if self != :yesterday { return [] }
-  [leftover(:denial, Spot { x: 800, y: 230 }), leftover(:denial, Spot { x: 640, y: 150 })]
+  match self {
+    // Osmund haggled with a peddler at the door. It's too far off to matter.
+    :sugar => [
+      leftover(:you, :host, Spot { x: 140, y: 130 }, 160),
+      leftover(:me, :host, Spot { x: 310, y: 95 }, 150),
+      leftover(:gift, :host, Spot { x: 170, y: 270 }, 160),
+    ]
+    :yesterday => [
+      leftover(:denial, :guest, Spot { x: 800, y: 230 }, 220),
+      leftover(:denial, :guest, Spot { x: 640, y: 150 }, 220),
+    ]
+    else => []
+  }
 }
 
-fn leftover(scent: Scent, spot: Spot) -> Cloud {
+fn leftover(scent: Scent, speaker: Speaker, spot: Spot, radius: Radius) -> Cloud {
   Cloud {
     scent,
-    source: Source { speaker: :guest, turn: 0 },
+    source: Source { speaker, turn: 0 },
     center: spot,
     goal: spot,
-    radius: 220,
-    strength: 90,
+    radius,
+    strength: if speaker == :guest { 90 } else { 45 },
   }
 }
 

@@ -1,5 +1,6 @@
 import ./turn { Move }
 import ./visit { replay }
+import ./language { Phrase }
 import ./scripts { played }
 
 // A way to earn all three of an errand's seals in one visit.
@@ -34,4 +35,18 @@ test "no errand is done by saying its points one after another" (errand: Errand)
 test "the social call comes last" {
   expect Errand.sugar.next() == :mushrooms
   expect Errand.treaty.next() == :social_call and Errand.social_call.next() is none
+}
+
+test "on a social call, two remarks from close by are enough for any of the 31 phrases" {
+  remarks = Phrase.all.map(phrase => Move.say(phrase.mix()))
+  var smelled = Set<Phrase>()
+  for first in remarks {
+    for second in remarks {
+      for turn in replay(:social_call, [scripts.move_named("closer"), first, second]).turns {
+        smelled.add(turn.heard())
+      }
+    }
+  }
+
+  expect Phrase.all.all(phrase => smelled.has(phrase))
 }
