@@ -36,14 +36,24 @@ test "the fronds light up for the scents that are smelled" {
 
 test "the page fits a phone, and the bottles stay put as the captions come and go" {
   tab = open_game()
-  tab.resize(375, 740)
+  tab.resize(360, 740)
   choose_errand(tab, "The Hedge Treaty")
   tray = tab.bounding_box(css(".tray"))
   say(tab, "gift not")
   say(tab, "you me danger")
   expect tab.texts(css(".smelled .chip")).size == 5
   expect tab.bounding_box(css(".tray")) == tray
-  expect not tab.overflows_horizontally(css("html"))
+  expect not tab.overflows_horizontally(css("html, .caption"))
   tab.click(role(:button, "Say goodbye"))
   expect not tab.overflows_horizontally(css(".transcripts"))
+}
+
+test "the longest captions don't overlap on a small laptop" {
+  tab = open_game()
+  tab.resize(1024, 700)
+  choose_errand(tab, "The Hedge Treaty")
+  say(tab, "gift not")
+  say(tab, "you me danger")
+  expect not tab.bounding_box(css(".smelled")).overlaps(tab.bounding_box(css(".answered")))
+  expect not tab.overflows_horizontally(css(".captions"))
 }

@@ -1,8 +1,8 @@
 // Puts a turn into words, for the captions and for the transcripts.
-import ./rules/air { Source, level, sources }
+import ./rules/air { level, sources }
 import ./rules/host { Feeling }
 import ./rules/language { Phrase }
-import ./rules/scents { Scent }
+import ./rules/scents { Mix, Scent }
 import ./rules/turn { Turn }
 
 pub fn quoted(phrase: Phrase) -> Text { "“{phrase.words}”" }
@@ -38,28 +38,30 @@ pub fn signed(number: Int) -> Text {
   if number < 0 { "−{-number}" } else if number > 0 { "+{number}" } else { "0" }
 }
 
-// A way in which what the host smelled differs from what the guest had just uncorked.
-pub data Slip { key scent: Scent, reason: Text }
+// Scents that went astray for one reason: they were uncorked but not smelled, or the other way
+// round.
+pub data Slip { key reason: Text, scents: Mix }
 
 pub fn slips(turn: Turn) -> List<Slip> {
-  Scent.all.filter_map(scent => {
+  var scents_by_reason = Map<Text, List<Scent>>()
+  for scent in Scent.all {
     was_meant = turn.move is :say(mix) and mix.has(scent)
-    if was_meant == turn.smelled.has(scent) { return none }
-    Slip { scent, reason: if was_meant { shortfall(turn, scent) } else { stray(turn, scent) } }
-  })
+    if was_meant == turn.smelled.has(scent) { continue }
+    reason = if was_meant { shortfall(turn, scent) } else { stray(turn, scent) }
+    scents_by_reason.get_or_insert(reason, []).push(scent)
+  }
+
+  scents_by_reason.map((reason, scents) => Slip { reason, scents: Mix.of(scents) })
 }
 
 fn shortfall(turn: Turn, scent: Scent) -> Text {
-  if level(turn.air, scent, turn.nose()) == 0 { "hadn't got there" } else { "was too faint" }
+  if level(turn.air, scent, turn.nose()) == 0 { "hadn't got there" } else { "arrived too faint" }
 }
 
 // If several clouds added up to the scent, the strongest takes the blame.
 fn stray(turn: Turn, scent: Scent) -> Text {
   source = sources(turn.air, scent, turn.nose()).first() else panic("a smell comes from a cloud")
-  "was {origin(source)}"
-}
-
-fn origin(source: Source) -> Text {
-  when = if source.turn == 0 { "yesterday" } else { "turn {source.turn}" }
-  if source.speaker == :host { "its own, from {when}" } else { "left from {when}" }
+  if source.turn == 0 { return "lingered from yesterday" }
+  if source.speaker == :host { return "came from its own answer on turn {source.turn}" }
+  "lingered from turn {source.turn}"
 }

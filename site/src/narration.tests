@@ -6,19 +6,21 @@ import ./rules/visit { replay }
 
 fn last_slips(errand: Errand, script: Str) -> List<Text> {
   turn = played(errand, script).turns.last() else panic("a script has a move")
-  slips(turn).map(slip => "{slip.scent.word()} {slip.reason}")
+  slips(turn).map(slip => "{slip.scents.spelling()} {slip.reason}")
 }
 
 test "a slip says where a stray scent came from" {
   expect last_slips(:sugar, "you me") == []
-  expect last_slips(:sugar, "you me, you gift") == ["me was left from turn 1"]
-  expect last_slips(:yesterday, "you gift") == ["not was left from yesterday"]
-  expect last_slips(:lost_bottle, "me gift, me gift") == ["not was its own, from turn 1"]
+  expect last_slips(:sugar, "you me, you gift") == ["me lingered from turn 1"]
+  expect last_slips(:sugar, "me gift, danger")
+    == ["me + gift lingered from turn 1", "not came from its own answer on turn 1"]
+  expect last_slips(:yesterday, "you gift") == ["not lingered from yesterday"]
+  expect last_slips(:lost_bottle, "me gift, me gift") == ["not came from its own answer on turn 1"]
 }
 
 test "a slip says why a scent was missed" {
   expect last_slips(:mushrooms, "me danger not") == ["not hadn't got there"]
-  expect last_slips(:sugar, "left window, right window, you") == ["you was too faint"]
+  expect last_slips(:sugar, "left window, right window, you") == ["you arrived too faint"]
 }
 
 test "a remark has slips just when it's garbled" (errand: Errand, moves: List<Move>) {

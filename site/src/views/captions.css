@@ -1,5 +1,5 @@
 /* On a narrow stage the captions go below the picture, with room kept so that nothing jumps. */
-.captions { display: grid; grid-template-rows: repeat(3, minmax(2.8rem, auto)) minmax(2.7rem, auto); gap: 3px; margin-top: 6px }
+.captions { display: grid; grid-template-columns: minmax(0, 1fr); grid-template-rows: repeat(3, minmax(2.8rem, auto)) minmax(2.7rem, auto); gap: 3px; margin-top: 6px }
 
 .caption {
   display: flex;
@@ -15,7 +15,8 @@
   animation: arrive 0.3s backwards;
 }
 
-.caption small { flex: 0 0 6.6rem; color: var(--faint); font-size: 0.74rem; line-height: 1.2 }
+.caption :global(.chip) { font-size: 0.7rem }
+.caption small { flex: 0 0 5.9rem; color: var(--faint); font-size: 0.74rem; line-height: 1.2 }
 .welcome { grid-area: 1 / 1 / -1 / -1; flex-direction: column; justify-content: center; font-size: 1.4rem; text-align: center }
 .welcome small { flex: none; font-size: 0.9rem }
 .smelled { border-color: #8d81a3 }
@@ -27,11 +28,11 @@
 .why { grid-column: 1 / -1; place-self: center; animation: arrive 0.3s backwards }
 .why :global(.slips) { justify-content: center }
 
-@container (min-width: 780px) {
+@container (min-width: 620px) {
   .captions {
     position: absolute;
-    inset: 10px 12px;
-    grid-template: minmax(5.4rem, auto) 1fr / repeat(3, minmax(0, 1fr));
+    inset: 8px 10px;
+    grid-template: minmax(9.5cqw, auto) 1fr / repeat(3, 1fr);
     gap: 10px;
     margin: 0;
     pointer-events: none;
@@ -41,16 +42,17 @@
     flex-direction: column;
     justify-content: center;
     justify-self: center;
-    gap: 4px;
-    min-width: 11rem;
-    padding: 6px 16px;
-    font-size: 1.2rem;
+    gap: 0.4cqw;
+    min-width: 18cqw;
+    padding: 4px 1.6cqw;
+    font-size: min(2.25cqw, 1.45rem);
     text-align: center;
   }
 
-  .caption small { flex: none; font-size: 0.82rem }
-  .saying { display: grid; gap: 3px }
-  .welcome { grid-row: 1; padding-inline: 28px; font-size: 1.4rem }
+  .caption small { flex: none; font-size: clamp(0.72rem, 1.5cqw, 0.95rem) }
+  .caption :global(.chip) { font-size: min(1.5cqw, 0.85rem) }
+  .saying { display: grid; gap: 0.3cqw }
+  .welcome { grid-row: 1; padding-inline: 28px; font-size: 2.5cqw }
   .why { align-self: end; padding: 6px 14px; border-radius: 16px; background: rgb(20 16 27 / 0.85) }
 }
 

@@ -23,7 +23,7 @@ test "the captions show a remark that's changed by an old one, and say why" {
     "Osmund smelled “I am dangerous.” me danger",
     "It is offended (trust −2). “Not you. Go away.” you not",
   ]
-  expect tab.texts(css(".slips li")) == ["me was left from turn 1"]
+  expect tab.texts(css(".slips li")) == ["me lingered from turn 1"]
 }
 
 test "nothing is given away while the air drifts" {
@@ -43,5 +43,5 @@ test "a move that interrupts the drift still counts, and so does the one that it
   wait(300ms)
   take_turn(tab, "Wait")
   expect tab.texts(css(".smelled")) == ["Osmund smelled “It's me.” me"]
-  expect tab.texts(css(".slips li")) == ["me was left from turn 1"]
+  expect tab.texts(css(".slips li")) == ["me lingered from turn 1"]
 }

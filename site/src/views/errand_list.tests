@@ -29,5 +29,5 @@ test "yesterday's apology is at the nose from the start, and spoils an offer" {
   expect tab.texts(css(".levels .strong .chip")) == ["not"]
   say(tab, "you gift")
   expect tab.texts(css(".smelled")) == ["Osmund smelled “No gift for you.” you gift not"]
-  expect tab.texts(css(".slips li")) == ["not was left from yesterday"]
+  expect tab.texts(css(".slips li")) == ["not lingered from yesterday"]
 }

@@ -1,13 +1,13 @@
 .tray {
   display: grid;
-  grid-template-columns: auto 1fr;
-  gap: 10px 20px;
+  grid-template-columns: minmax(0, 1.1fr) minmax(300px, 1fr);
+  gap: 10px 16px;
   padding: 12px 16px 14px;
   border-radius: 14px;
   background: var(--panel);
 }
 
-.bottles { display: grid; grid-template-columns: repeat(5, minmax(0, 92px)); gap: 4px }
+.bottles { display: grid; grid-template-columns: repeat(5, minmax(0, 1fr)); gap: 4px }
 
 .bottle {
   display: grid;
@@ -23,7 +23,7 @@
 .bottle:hover:enabled { background: var(--raised) }
 .bottle:disabled { opacity: 0.4 }
 .bottle b { color: var(--scent); font-size: 1.05rem }
-.bottle small { color: var(--faint); font-size: 0.75rem }
+.bottle small { color: var(--faint); font-size: 0.75rem; white-space: nowrap }
 .bottle svg { width: 50px; height: 64px; overflow: visible; transition: translate 0.2s, filter 0.2s }
 .cork { fill: #b98f62; transform-origin: 24px 12px; transition: transform 0.2s }
 .glass { fill: var(--scent); fill-opacity: 0.7; stroke: var(--scent); stroke-width: 1.5 }
@@ -46,8 +46,8 @@
 .meaning small { color: var(--faint); font-size: 0.85rem }
 .remark button { order: 2; min-height: 44px; font-size: 1.05rem }
 
-.pauses { grid-column: 1 / -1; display: flex; gap: 8px }
-.pauses button { flex: 1 1 auto; white-space: nowrap }
+.pauses { grid-column: 1 / -1; display: flex; flex-wrap: wrap; gap: 8px }
+.pauses button { flex: 1 1 auto; padding-inline: 6px; white-space: nowrap }
 
 .tray.afterward { grid-template-columns: 1fr; place-content: center; justify-items: center; min-height: 182px }
 .afterward p { margin: 0; color: var(--candle); font-size: 1.7rem }
@@ -55,9 +55,7 @@
 
 @media (max-width: 760px) {
   .tray { grid-template-columns: 1fr; gap: 6px; padding: 8px }
-  .bottles { grid-template-columns: repeat(5, minmax(0, 1fr)) }
   .bottle svg { width: 38px; height: 48px }
   .bottle small { font-size: 0.66rem }
   .meaning { min-height: 3.8rem; font-size: 1.05rem }
-  .pauses { flex-wrap: wrap }
 }

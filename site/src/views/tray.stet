@@ -75,9 +75,9 @@ view Prompt() {
 table character(scent: Scent) -> Str {
   :you    => "fleeting"
   :me     => "light"
-  :gift   => "clings"
-  :danger => "fast, sharp"
-  :denial => "slow, heavy"
+  :gift   => "clinging"
+  :danger => "sharp"
+  :denial => "heavy"
 }
 
 table glass(scent: Scent) -> Str {

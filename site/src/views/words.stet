@@ -30,7 +30,7 @@ pub view Saying(mix: Mix) {
 pub view Slips(slips: List<Slip>) {
   <ul class="slips">
     for slip in slips {
-      <li><Chip scent={slip.scent}/>" {slip.reason}"</li>
+      <li><Chips mix={slip.scents}/>{slip.reason}</li>
     }
   </ul>
 }
