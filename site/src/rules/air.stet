@@ -43,6 +43,9 @@ pub data Cloud {
 
 // One new cloud for each scent, which will drift to where the listener is standing now.
 pub fn uncork(mix: Mix, source: Source, from: Spot, to: Spot) -> List<Cloud> {
+  claim every scent: Scent { mix.has(scent) == result.any(cloud => cloud.scent == scent) }
+  claim every cloud in result { cloud.source == source and cloud.center == from }
+
   mix.scents().map(scent => Cloud { scent, source, center: from, goal: to })
 }
 
@@ -76,6 +79,15 @@ fn Cloud.drawn_to(self, window: Casement) -> Cloud {
 
 // The air, a turn later.
 pub fn drift(air: [Cloud], windows: Windows) -> List<Cloud> {
+  // A cloud stays until it has faded away, and none appears from nowhere.
+  claim every cloud in air {
+    if cloud.drifted(windows).strength >= faintest { result.has(cloud.drifted(windows)) }
+  }
+
+  claim every later in result {
+    any cloud in air { later == cloud.drifted(windows) }
+  }
+
   air.map(cloud => cloud.drifted(windows)).filter(cloud => cloud.strength >= faintest)
 }
 
@@ -92,6 +104,11 @@ pub fn Cloud.level_at(self, spot: Spot) -> Strength {
 // Clouds of the same scent add up, whoever let them out and however long ago.
 pub fn level(air: [Cloud], scent: Scent, spot: Spot) -> Int {
   air.sum(cloud => if cloud.scent == scent { Int(cloud.level_at(spot)) } else { 0 })
+}
+
+// The host's nose has no way to tell its own cloud from the guest's, or an old one from a new one.
+pub proof fn source_makes_no_difference(cloud: Cloud, source: Source, spot: Spot) {
+  claim Cloud { ..cloud, source }.level_at(spot) == cloud.level_at(spot)
 }
 
 // The scents that are strong enough at a spot.

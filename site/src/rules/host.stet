@@ -8,7 +8,7 @@ pub const full_trust = 10
 pub type Trust = Int where 0 <= it <= full_trust
 
 // Something that the guest has come to say, with the host's answer once it has been understood.
-pub data Point { task: Text, phrase: Phrase, answer: Phrase }
+pub data Point { task: Text, phrase: Phrase, answer: Phrase } where answer != :silence
 
 // The points have to be made in order, and the host only agrees to the last if it has enough trust.
 pub data Agenda { points: List<Point>, trust_needed: Trust }
@@ -31,7 +31,7 @@ pub fn react(mind: Mind, agenda: Agenda, heard: Phrase) -> Reaction {
     == mind.points_made + (if result.feeling == :convinced { 1 } else { 0 })
 
   // Whatever reaches the host gets an answer.
-  claim if heard != :silence and result.feeling != :convinced { result.answer != :silence }
+  claim if heard != :silence { result.answer != :silence }
 
   // Only an unkind phrase costs trust, and flattery can't be repeated for more.
   claim if result.mind.trust < mind.trust { heard.warmth < 0 and result.feeling == :offended }

@@ -4,7 +4,7 @@ import ./air { Cloud, Source, drift, smell, uncork }
 import ./host { Agenda, Mind, Reaction, react }
 import ./language { Phrase, meaning }
 import ./room { Casement, Spot, Windows }
-import ./scents { Mix }
+import ./scents { Mix, Scent }
 
 pub type Move = say(Mix) | wait | walk(Spot) | swing(Casement)
 pub Move is Json
@@ -24,17 +24,15 @@ pub type Turn {
 }
   // The record is exactly what was strong enough where the host stood. The move has no say in it.
   claim @smelled == smell(@air, @before.mind.spot())
+  // That air has all that was already in the room, as well as the new remark.
+  claim @air == drift(@before.air + remark(@number, @before, @move), @after.windows)
+  // The host's answer stays in the room with the rest.
+  claim @after.air == @air + answer(@number, @reaction, @after.guest)
   claim @after.mind == @reaction.mind
 
 pub fn Turn.play(number: Int, before: Situation, move: Move, agenda: Agenda) -> Turn {
   claim result.number == number and result.move == move and result.before == before
-
-  // The host smells all that was in the room as well as the new remark.
-  claim result.air == drift(before.air + remark(number, before, move), result.after.windows)
-
-  // It reacts to the literal meaning of that, and its answer stays in the room with the rest.
   claim result.reaction == react(before.mind, agenda, meaning(result.smelled))
-  claim result.after.air == result.air + answer(number, result.reaction, result.after.guest)
 
   guest = if move is :walk(goal) { before.guest.walked_toward(goal) } else { before.guest }
   windows = if move is :swing(window) { before.windows.toggled(window) } else { before.windows }
@@ -53,12 +51,20 @@ pub fn Turn.play(number: Int, before: Situation, move: Move, agenda: Agenda) -> 
 
 // The clouds that the guest lets out with a move.
 pub fn remark(number: Int, before: Situation, move: Move) -> List<Cloud> {
+  claim every scent: Scent {
+    result.any(cloud => cloud.scent == scent) == (move is :say(said) and said.has(scent))
+  }
+
   :say(mix) = move else return []
   uncork(mix, Source { speaker: :guest, turn: number }, before.guest, before.mind.spot())
 }
 
 // The clouds that the host lets out, from wherever it has shuffled to.
 pub fn answer(number: Int, reaction: Reaction, guest: Spot) -> List<Cloud> {
+  claim every scent: Scent {
+    result.any(cloud => cloud.scent == scent) == reaction.answer.mix().has(scent)
+  }
+
   uncork(
     reaction.answer.mix(),
     Source { speaker: :host, turn: number },

@@ -1,7 +1,8 @@
 // A whole visit, from the door to one of its endings. Its turns are both sides' transcripts.
 import ./air { level, smell, threshold }
 import ./errands { Errand }
-import ./host { Mind }
+import ./host { Mind, react }
+import ./language { meaning }
 import ./room { Spot, Windows }
 import ./scents { Scent }
 import ./turn { Move, Situation, Turn }
@@ -21,6 +22,10 @@ pub type Visit {
   claim every i in 1..@turns.size { @turns[i].before == @turns[i - 1].after }
   // Every line of the host's transcript is what it smelled.
   claim every turn in @turns { turn.smelled == smell(turn.air, turn.before.mind.spot()) }
+  // The host reacted to the literal meaning of that line, and to nothing else that the guest did.
+  claim every turn in @turns {
+    turn.reaction == react(turn.before.mind, @errand.agenda(), meaning(turn.smelled))
+  }
 
 pub fn Visit.new(errand: Errand) -> Visit { Visit { errand, turns: [], has_left: false } }
 
