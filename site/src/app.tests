@@ -57,3 +57,8 @@ test "the longest captions don't overlap on a small laptop" {
   expect not tab.bounding_box(css(".smelled")).overlaps(tab.bounding_box(css(".answered")))
   expect not tab.overflows_horizontally(css(".captions"))
 }
+
+test "clicking about at random never breaks the page" {
+  set_time_limit(180s)
+  open_game().run_random_steps(60)
+}

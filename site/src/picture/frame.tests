@@ -22,6 +22,7 @@ test "at the sniff, the picture has the air that the host smelled" (
   turn = visit.turns.last() else return
   frame = frame_at(visit, drift_seconds)
   expect are_alike(visible(frame), turn.air.map(cloud => wisp_of(cloud)))
+  expect frame.air == turn.air
   expect frame.host.nose == in_air(turn.before.mind.spot()) and frame.host.smelled == turn.smelled
 }
 
@@ -41,4 +42,8 @@ test "the host gives nothing away until the air has reached it" {
 test "the candle burns down with the turns" {
   expect frame_at(Visit(:sugar), 0.0).candle == 1.0
   expect frame_at(replay(:sugar, List.filled(7, Move.wait)), 9.0).candle == 0.5
+}
+
+test "only the window that was opened is drawn open" {
+  expect frame_at(played(:sugar, "right window"), 9.0).openness == [(:left, 0.0), (:right, 1.0)]
 }

@@ -53,3 +53,5 @@ li { margin: 0 }
 .track span { display: block; height: 100%; border-radius: 4px; background: var(--scent); opacity: 0.45; transition: width 0.5s }
 .strong .track span { opacity: 1 }
 .track::after { content: ""; position: absolute; inset: -8px auto -8px var(--threshold); border-left: 1px dashed var(--faint) }
+
+@media (prefers-reduced-motion: reduce) { .track span { transition: none } }

@@ -31,3 +31,12 @@ test "trust changes at the sniff" {
   expect tab.texts(css(".standing")) == ["Trust 2 needs 6 to agree"]
   expect tab.count(css(".trust .filled")) == 2
 }
+
+test "a level's bar is as long as its number" {
+  tab = open_game()
+  tab.set_reduced_motion(true)
+  say(tab, "me")
+  wait(1s)
+  track = tab.bounding_box(css(".scent-me .track"))
+  expect (tab.bounding_box(css(".scent-me .track span")).width / track.width).is_near(0.52, 0.01)
+}
