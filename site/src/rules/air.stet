@@ -103,6 +103,8 @@ pub fn Cloud.level_at(self, spot: Spot) -> Strength {
 
 // Clouds of the same scent add up, whoever let them out and however long ago.
 pub fn level(air: [Cloud], scent: Scent, spot: Spot) -> Int {
+  claim result == air.filter(cloud => cloud.scent == scent).sum(cloud => Int(cloud.level_at(spot)))
+
   air.sum(cloud => if cloud.scent == scent { Int(cloud.level_at(spot)) } else { 0 })
 }
 
