@@ -70,6 +70,12 @@ pub fn Phrase.mix(self) -> Mix {
 // Every phrase can be smelled, and no two phrases smell alike.
 claim every phrase: Phrase { meaning(phrase.mix()) == phrase }
 
+// Danger that isn't denied always gives offense, and a kindness is never still one with "not" added.
+claim every mix: Mix { if mix.danger and not mix.denial { meaning(mix).warmth < 0 } }
+claim every mix: Mix {
+  if meaning(mix).warmth > 0 and not mix.denial { meaning(Mix { ..mix, denial: true }).warmth < 0 }
+}
+
 // The same scents have the same meaning, in any order and however often each is repeated.
 pub proof fn only_the_set_matters(first: [Scent], second: [Scent]) {
   require every scent: Scent { first.has(scent) == second.has(scent) }

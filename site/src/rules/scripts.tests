@@ -5,6 +5,10 @@ import ./scents { Mix, Scent }
 import ./turn { Move }
 import ./visit { Visit }
 
+pub fn mix_named(name: Str) -> Mix {
+  Mix.of(Scent.all.filter(scent => name.contains(scent.word())))
+}
+
 pub fn move_named(name: Str) -> Move {
   match name {
     "wait" => :wait
@@ -12,7 +16,7 @@ pub fn move_named(name: Str) -> Move {
     "back" => :walk(Spot { x: 0, y: 230 })
     "left window" => :swing(:left)
     "right window" => :swing(:right)
-    else => :say(Mix.of(Scent.all.filter(scent => name.contains(scent.word()))))
+    else => :say(mix_named(name))
   }
 }
 
