@@ -1,4 +1,4 @@
-import test_tabs { css, open_blank_tab }
+import test_tabs { BrowserTab, css, open_blank_tab }
 import ./playing { borrow_sugar, choose_errand, open_game, say, take_turn }
 
 with test_tabs
@@ -38,4 +38,44 @@ test "the game goes on when nothing can be saved" {
   tab.set_storage_full(true)
   say(tab, "you me")
   expect tab.texts(css(".done .task")) == ["Say hello"]
+}
+
+// The words of the phrases that the phrasebook ticks.
+fn ticked_phrases(tab: BrowserTab) -> List<Text> {
+  tab.click("Phrasebook")
+  ticked = tab.texts(css("tbody tr:has(.sr-only) .literal"))
+  tab.press("escape")
+  ticked
+}
+
+test "the phrasebook keeps its ticks through another errand and a reload" {
+  tab = open_game()
+  say(tab, "you me")
+  choose_errand(tab, "The Trampled Mushrooms")
+  say(tab, "me danger not")
+  tab.reload()
+  choose_errand(tab, "The Bad Jam")
+  expect ticked_phrases(tab) == ["“We are friends.”", "“I am dangerous.”"]
+}
+
+test "two tabs that take turns fill one phrasebook" {
+  set_time_limit(120s)
+  first = open_game()
+  second = open_game()
+  say(first, "you me")
+  say(second, "danger")
+  take_turn(first, "Wait")
+  expect ticked_phrases(first) == ["“It's me.”", "“We are friends.”", "“Danger!”"]
+  expect ticked_phrases(second) == ["“It's me.”", "“We are friends.”", "“Danger!”"]
+}
+
+test "a save adds to what another tab has just written, even before hearing of it" {
+  tab = open_game()
+  written = `{"awards": [{"errand": "jam", "seal": "agreed"}], "smelled": [{"danger": true}]}`
+  tab.store(:local, "diary", written, is_heard: false)
+  say(tab, "you me")
+  tab.reload()
+  expect ticked_phrases(tab) == ["“We are friends.”", "“Danger!”"]
+  tab.click("Errands")
+  expect tab.texts(css(".errand-jam .earned")) == ["Earned: Agreed"]
 }

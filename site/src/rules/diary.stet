@@ -1,9 +1,9 @@
 // What's kept between sittings: the seals and phrases collected, and the visit in progress.
 import json { Json }
 import ./errands { Errand }
-import ./language { Phrase }
+import ./language { Phrase, meaning }
 import ./scents { Mix }
-import ./seals { Seal, seals_for }
+import ./seals { Seal, has_earned, seals_for }
 import ./turn { Move }
 import ./visit { Visit, replay }
 
@@ -19,6 +19,26 @@ pub fn Diary.record(edit self, visit: Visit) {
   // A bad visit never costs a seal.
   claim every award in old @awards { @awards.has(award) }
 
+  // The phrasebook never forgets.
+  claim every phrase: Phrase {
+    if (old self).has_smelled(phrase) { @has_smelled(phrase) }
+  }
+
+  // The diary gains just the seals that this visit earned, and the phrases that were smelled on it.
+  claim every errand: Errand {
+    every seal: Seal {
+      @seals(errand).has(seal)
+        == ((old self).seals(errand).has(seal)
+          or (errand == visit.errand and has_earned(visit, seal)))
+    }
+  }
+
+  claim every mix: Mix {
+    @smelled.has(mix)
+      == ((old @smelled).has(mix)
+        or (mix != Mix {} and visit.turns.any(turn => turn.smelled == mix)))
+  }
+
   awards = seals_for(visit).map(seal => Award { errand: visit.errand, seal })
   @awards += awards.filter(award => not @awards.has(award))
   for turn in visit.turns {
@@ -29,10 +49,16 @@ pub fn Diary.record(edit self, visit: Visit) {
 }
 
 pub fn Diary.seals(self, errand: Errand) -> List<Seal> {
+  claim every seal: Seal { result.has(seal) == @awards.has(Award { errand, seal }) }
+
   Seal.all.filter(seal => @awards.has(Award { errand, seal }))
 }
 
-pub fn Diary.has_smelled(self, phrase: Phrase) -> Bool { @smelled.has(phrase.mix()) }
+pub fn Diary.has_smelled(self, phrase: Phrase) -> Bool {
+  claim result == @smelled.any(mix => meaning(mix) == phrase)
+
+  @smelled.has(phrase.mix())
+}
 
 // Only the moves are saved, so a transcript can't come from anywhere but the rules.
 pub data Bookmark { errand: Errand = :sugar, moves: List<Move> = [], has_left: Bool = false }

@@ -21,3 +21,12 @@ test "a saved visit comes back the same" (errand: Errand, moves: List<Move>, has
   if has_left { visit.leave() }
   expect json.decode<Bookmark>(json.encode(Bookmark.of(visit))).resume() == visit
 }
+
+test "phrases add up over several visits, and each is kept once" {
+  var diary = Diary {}
+  diary.record(played(:sugar, "you me"))
+  diary.record(played(:mushrooms, "me danger not"))
+  diary.record(played(:jam, "you me"))
+  diary.record(Visit(:treaty))
+  expect diary.smelled.map(mix => mix.spelling()) == ["you + me", "me + danger"]
+}
