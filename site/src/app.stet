@@ -68,5 +68,6 @@ view OpenSheet(sheet: game.Sheet) {
   }
 }
 
-// Only saving a visit and switching the sound write to storage, so no other handler can wipe the diary.
+// Only saving a visit and switching the sound write to storage, so no other handler can wipe the
+// diary.
 claim never uses Storage.set except [game.save, sound.toggle]

@@ -45,6 +45,12 @@ pub data Cloud {
 pub fn uncork(mix: Mix, source: Source, from: Spot, to: Spot) -> List<Cloud> {
   claim every scent: Scent { mix.has(scent) == result.any(cloud => cloud.scent == scent) }
   claim every cloud in result { cloud.source == source and cloud.center == from }
+  claim result.size == mix.size()
+
+  // The host's clouds start out as strong and as wide as the guest's.
+  claim every cloud in result {
+    cloud.strength == 100 and cloud.radius == 150 and cloud.goal == to
+  }
 
   mix.scents().map(scent => Cloud { scent, source, center: from, goal: to })
 }
@@ -53,6 +59,16 @@ pub fn uncork(mix: Mix, source: Source, from: Spot, to: Spot) -> List<Cloud> {
 pub fn Cloud.drifted(self, windows: Windows) -> Cloud {
   claim result.scent == @scent and result.source == @source
   claim result.strength < @strength or result.strength == 0
+
+  // It fades at its scent's rate, whoever let it out, and each open window takes three tenths more.
+  spec faded = @strength * @scent.keeps / 100
+  claim result.strength == match (windows.is_left_open, windows.is_right_open) {
+    (false, false) => faded
+    (true, true) => faded * 7 / 10 * 7 / 10
+    else => faded * 7 / 10
+  }
+
+  claim result.radius == min(@radius + 25, 300)
 
   speed = u16(Int(@scent.speed) * @source.speaker.pace / 100)
   var cloud = Cloud {
@@ -88,6 +104,9 @@ pub fn drift(air: [Cloud], windows: Windows) -> List<Cloud> {
     any cloud in air { later == cloud.drifted(windows) }
   }
 
+  // It has faded away once it's below 5, and until then it's there just once.
+  claim result == air.map(cloud => cloud.drifted(windows)).filter(cloud => cloud.strength >= 5)
+
   air.map(cloud => cloud.drifted(windows)).filter(cloud => cloud.strength >= faintest)
 }
 
@@ -97,8 +116,22 @@ pub fn Cloud.level_at(self, spot: Spot) -> Strength {
   claim if @center.distance_squared(spot) >= @radius * @radius { result == 0 }
   claim if spot == @center { result == @strength }
 
+  // In between, it loses the square of the share of the way to the edge, rounded against it.
+  spec away = @center.distance_squared(spot)
+  spec reach = @radius * @radius
+  claim if away < reach { result == @strength * (reach - away) / reach }
+
+  // So it can be smelled well away from its middle: halfway out, three quarters of it is left.
+  claim if 4 * away <= reach { result >= @strength * 3 / 4 }
+
   edge = @radius * @radius
   @strength * max(edge - @center.distance_squared(spot), 0) / edge
+}
+
+// A cloud never smells weaker from nearer its middle.
+pub proof fn nearer_is_no_weaker(cloud: Cloud, near: Spot, far: Spot) {
+  require cloud.center.distance_squared(near) <= cloud.center.distance_squared(far)
+  claim cloud.level_at(near) >= cloud.level_at(far)
 }
 
 // Clouds of the same scent add up, whoever let them out and however long ago.
@@ -115,7 +148,7 @@ pub proof fn source_makes_no_difference(cloud: Cloud, source: Source, spot: Spot
 
 // The scents that are strong enough at a spot.
 pub fn smell(air: [Cloud], spot: Spot) -> Mix {
-  claim every scent: Scent { result.has(scent) == (level(air, scent, spot) >= threshold) }
+  claim every scent: Scent { result.has(scent) == (level(air, scent, spot) >= 20) }
 
   // Nothing is smelled unless a cloud of it reaches the spot.
   claim every scent: Scent {
@@ -136,8 +169,22 @@ pub fn smell(air: [Cloud], spot: Spot) -> Mix {
 
 // Where the scent at a spot came from, with the strongest cloud first.
 pub fn sources(air: [Cloud], scent: Scent, spot: Spot) -> List<Source> {
-  air
-    .filter(cloud => cloud.scent == scent and cloud.level_at(spot) > 0)
-    .sorted_by(cloud => -cloud.level_at(spot))
-    .map(cloud => cloud.source)
+  claim result.is_empty() == (level(air, scent, spot) == 0)
+  claim if result.first() is some(blamed) {
+    any cloud in air {
+      cloud.scent == scent and cloud.source == blamed and every other in air {
+        other.scent != scent or other.level_at(spot) <= cloud.level_at(spot)
+      }
+    }
+  }
+
+  reaching = air.filter(cloud => cloud.scent == scent and cloud.level_at(spot) > 0)
+  ranked = reaching.sorted_by(cloud => -cloud.level_at(spot))
+  prove if ranked.size > 0 { air.has(ranked[0]) and ranked[0].scent == scent }
+  prove every other in ranked { other.level_at(spot) <= ranked[0].level_at(spot) }
+  prove every other in air {
+    if other.scent == scent and other.level_at(spot) > 0 { ranked.has(other) }
+  }
+
+  ranked.map(cloud => cloud.source)
 }

@@ -117,7 +117,12 @@ pub table usual_answer(heard: Phrase) -> Phrase {
 }
 
 // The host never threatens its guest, and never answers a kindness with an alarm or an insult.
-claim every heard: Phrase { usual_answer(heard) is not (:threat | :enemies | :poison_offer | :poison_trade) }
 claim every heard: Phrase {
-  if heard.warmth > 0 { not usual_answer(heard).mix().danger or usual_answer(heard).mix().denial }
+  usual_answer(heard) is not (:threat | :enemies | :poison_offer | :poison_trade)
+}
+
+claim every heard: Phrase {
+  if heard.warmth > 0 {
+    not usual_answer(heard).mix().danger or usual_answer(heard).mix().denial
+  }
 }

@@ -70,8 +70,12 @@ pub fn Phrase.mix(self) -> Mix {
 // Every phrase can be smelled, and no two phrases smell alike.
 claim every phrase: Phrase { meaning(phrase.mix()) == phrase }
 
-// Danger that isn't denied always gives offense, and a kindness is never still one with "not" added.
-claim every mix: Mix { if mix.danger and not mix.denial { meaning(mix).warmth < 0 } }
+// Danger that isn't denied always gives offense, and a kindness is never still one with "not"
+// added.
+claim every mix: Mix {
+  if mix.danger and not mix.denial { meaning(mix).warmth < 0 }
+}
+
 claim every mix: Mix {
   if meaning(mix).warmth > 0 and not mix.denial { meaning(Mix { ..mix, denial: true }).warmth < 0 }
 }

@@ -12,6 +12,7 @@ pub Spot is Json
 
 pub fn Spot.distance_squared(self, other: Spot) -> Int {
   claim result >= 0
+  claim result == (@x - other.x).pow(2) + (@y - other.y).pow(2)
 
   (@x - other.x) * (@x - other.x) + (@y - other.y) * (@y - other.y)
 }

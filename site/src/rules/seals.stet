@@ -14,4 +14,8 @@ pub fn has_earned(visit: Visit, seal: Seal) -> Bool {
   }
 }
 
-pub fn seals_for(visit: Visit) -> List<Seal> { Seal.all.filter(seal => has_earned(visit, seal)) }
+pub fn seals_for(visit: Visit) -> List<Seal> {
+  claim every seal: Seal { result.has(seal) == has_earned(visit, seal) }
+
+  Seal.all.filter(seal => has_earned(visit, seal))
+}

@@ -55,6 +55,18 @@ pub fn remark(number: Int, before: Situation, move: Move) -> List<Cloud> {
     result.any(cloud => cloud.scent == scent) == (move is :say(said) and said.has(scent))
   }
 
+  claim if move is :say(said) { result.size == said.size() }
+  claim every cloud in result {
+    cloud == Cloud {
+      scent: cloud.scent,
+      source: Source { speaker: :guest, turn: number },
+      center: before.guest,
+      goal: before.mind.spot(),
+      radius: 150,
+      strength: 100,
+    }
+  }
+
   :say(mix) = move else return []
   uncork(mix, Source { speaker: :guest, turn: number }, before.guest, before.mind.spot())
 }
@@ -63,6 +75,18 @@ pub fn remark(number: Int, before: Situation, move: Move) -> List<Cloud> {
 pub fn answer(number: Int, reaction: Reaction, guest: Spot) -> List<Cloud> {
   claim every scent: Scent {
     result.any(cloud => cloud.scent == scent) == reaction.answer.mix().has(scent)
+  }
+
+  claim result.size == reaction.answer.mix().size()
+  claim every cloud in result {
+    cloud == Cloud {
+      scent: cloud.scent,
+      source: Source { speaker: :host, turn: number },
+      center: reaction.mind.spot(),
+      goal: guest,
+      radius: 150,
+      strength: 100,
+    }
   }
 
   uncork(
