@@ -1,9 +1,10 @@
 // Proofs that smells really carry: that the figures for speed, fading and reach work together, so
 // that the host can smell both its guest and itself. Nothing here runs.
 import ./air { Cloud, drift }
-import ./room { Spot, Windows }
+import ./room { Casement, Spot, Windows }
 import ./scents { Mix, Scent }
 import ./turn { Turn, answer, remark }
+import ./visit { Visit }
 
 // With the windows shut, any "gift" or "not" in the host's answer is in its next sniff, wherever
 // the guest stands and whatever the guest does.
@@ -104,4 +105,27 @@ proof fn stays_short(moved: Int, whole: Int, length: Int, distance: Int) {
 
   prove whole * (length * length) <= ((distance + 1) * length) * ((distance + 1) * length)
   prove (distance + 1) * length < distance * (length + 1)
+}
+
+// Yesterday's apology is in the first sniff of its errand, whatever the guest does first.
+pub proof fn smells_yesterdays_apology(visit: Visit) {
+  require visit.errand == :yesterday and visit.turns.size > 0
+  claim visit.turns[0].smelled.denial
+
+  spec first = visit.turns[0]
+  prove first.after.windows != Windows { is_left_open: true, is_right_open: true }
+  prove first.before.mind.spot() == Spot { x: 790, y: 210 }
+  apology_stays_near(first.before.air[0], first.after.windows)
+  is_smelled(first, first.before.air[0])
+}
+
+proof fn apology_stays_near(cloud: Cloud, windows: Windows) {
+  require cloud.scent == :denial and cloud.strength == 90 and cloud.radius == 220
+  require cloud.center == Spot { x: 800, y: 230 } and cloud.goal == cloud.center
+  require not (windows.is_left_open and windows.is_right_open)
+  claim cloud.drifted(windows).level_at(Spot { x: 790, y: 210 }) >= 20
+
+  prove cloud.center.toward(Casement.left.spot(), 60) == Spot { x: 745, y: 207 }
+  prove cloud.center.toward(Casement.right.spot(), 60) == Spot { x: 788, y: 172 }
+  prove cloud.center.toward(cloud.goal, 190) == cloud.center
 }

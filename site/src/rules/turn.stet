@@ -29,6 +29,12 @@ pub type Turn {
   // The host's answer stays in the room with the rest.
   claim @after.air == @air + answer(@number, @reaction, @after.guest)
   claim @after.mind == @reaction.mind
+  // The guest only moves by walking, and a window only by being swung.
+  claim @after.guest
+    == if @move is :walk(goal) { @before.guest.walked_toward(goal) } else { @before.guest }
+  claim every window: Casement {
+    (@after.windows.is_open(window) != @before.windows.is_open(window)) == (@move == :swing(window))
+  }
 
 pub fn Turn.play(number: Int, before: Situation, move: Move, agenda: Agenda) -> Turn {
   claim result.number == number and result.move == move and result.before == before

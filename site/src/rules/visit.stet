@@ -18,6 +18,9 @@ pub type Visit {
   pub readonly has_left: Bool,
 }
   claim @turns.size <= @errand.turns
+  claim every i in 0..@turns.size { @turns[i].number == i + 1 }
+  // The first turn begins in the errand's own air, with its own trust and both windows shut.
+  claim if @turns.first() is some(first) { is_opening(first.before, @errand) }
   // Each turn begins with the room that the one before it left, so nothing is tidied away.
   claim every i in 1..@turns.size { @turns[i].before == @turns[i - 1].after }
   // Every line of the host's transcript is what it smelled.
@@ -27,9 +30,22 @@ pub type Visit {
     turn.reaction == react(turn.before.mind, @errand.agenda(), meaning(turn.smelled))
   }
 
-pub fn Visit.new(errand: Errand) -> Visit { Visit { errand, turns: [], has_left: false } }
+spec fn is_opening(room: Situation, errand: Errand) -> Bool {
+  room.air == errand.leftovers()
+    and room.mind == Mind { trust: errand.first_trust, points_made: 0, kindnesses: [] }
+    and room.windows == Windows { is_left_open: false, is_right_open: false }
+    and room.guest.is_on_rug()
+}
+
+pub fn Visit.new(errand: Errand) -> Visit {
+  claim result.errand == errand and result.turns.is_empty() and result.ending() is none
+
+  Visit { errand, turns: [], has_left: false }
+}
 
 pub fn Visit.now(self) -> Situation {
+  claim if @turns.last() is some(turn) { result == turn.after } else { is_opening(result, @errand) }
+
   if @turns.last() is some(turn) { return turn.after }
   Situation {
     guest: Spot { x: 380, y: 230 },
@@ -68,6 +84,7 @@ pub fn Visit.play(edit self, move: Move) -> Bool {
   }
 
   claim every i in 0..old @turns.size { @turns[i] == (old @turns)[i] }
+  claim @errand == old @errand and @has_left == old @has_left
 
   if not @allows(move) { return false }
   @turns.push(Turn.play(@turns.size + 1, @now(), move, @errand.agenda()))
@@ -75,7 +92,7 @@ pub fn Visit.play(edit self, move: Move) -> Bool {
 }
 
 pub fn Visit.leave(edit self) {
-  claim @ending() is not none and @turns == old @turns
+  claim @ending() is not none and @turns == old @turns and @errand == old @errand
 
   @has_left = true
 }
@@ -92,6 +109,12 @@ pub fn Visit.turns_left(self) -> Int { @errand.turns - @turns.size }
 // How strong a scent was at the host's latest sniff, or as the guest came in.
 pub fn Visit.level_at_nose(self, scent: Scent) -> Int {
   claim if @turns.last() is some(turn) { turn.smelled.has(scent) == (result >= threshold) }
+  claim result
+    == if @turns.last() is some(turn) {
+      level(turn.air, scent, turn.before.mind.spot())
+    } else {
+      level(@errand.leftovers(), scent, Mind { trust: @errand.first_trust }.spot())
+    }
 
   if @turns.last() is some(turn) { return level(turn.air, scent, turn.nose()) }
   level(@now().air, scent, @now().mind.spot())

@@ -88,3 +88,9 @@ test "the host's transcript agrees with a plain reading of the air" (
     expect turn.after.guest.is_on_rug()
   }
 }
+
+test "a guest who does nothing at first is misheard only in yesterday's air" {
+  for errand in Errand.all {
+    expect heard(played(errand, "wait")) == [if errand == :yesterday { :no } else { :silence }]
+  }
+}
