@@ -36,6 +36,26 @@ pub fn react(mind: Mind, agenda: Agenda, heard: Phrase) -> Reaction {
   // Only an unkind phrase costs trust, and flattery can't be repeated for more.
   claim if result.mind.trust < mind.trust { heard.warmth < 0 and result.feeling == :offended }
   claim if mind.kindnesses.has(heard) { result.mind.trust <= mind.trust }
+  claim if result.mind.trust > mind.trust { result.mind.kindnesses.has(heard) }
+  claim every phrase in mind.kindnesses { result.mind.kindnesses.has(phrase) }
+  claim every phrase in result.mind.kindnesses { phrase == heard or mind.kindnesses.has(phrase) }
+
+  // A phrase is worth its warmth, unless it's a stale kindness, bad news in its turn or a refused
+  // point.
+  spec is_due = next_point?.phrase == heard
+  spec counts = if heard.warmth < 0 {
+    not is_due
+  } else {
+    not mind.kindnesses.has(heard) and (not is_due or result.feeling == :convinced)
+  }
+
+  claim result.mind.trust == (mind.trust + (if counts { heard.warmth } else { 0 })).clamp(0, 10)
+
+  // It gives the answer that the phrasebook promises, unless the phrase is the next point.
+  claim if not is_due { result.answer == usual_answer(heard) }
+  claim if is_due {
+    result.answer == if result.feeling == :convinced { next_point?.answer } else { some(Phrase.no) }
+  }
 
   if agenda.points.get(mind.points_made) is some(point) and point.phrase == heard {
     return consider(mind, agenda, point)

@@ -7,6 +7,17 @@ pub type Seal = agreed | brisk | cherished
 pub Seal is Json
 
 pub fn has_earned(visit: Visit, seal: Seal) -> Bool {
+  claim if visit.ending() != :agreed { not result }
+  claim if visit.ending() == :agreed {
+    if seal == :agreed {
+      result
+    } else if seal == :brisk {
+      result == (visit.turns.size <= visit.errand.par)
+    } else {
+      result == (visit.now().mind.trust == 10)
+    }
+  }
+
   visit.ending() == :agreed and match seal {
     :agreed => true
     :brisk => visit.turns.size <= visit.errand.par

@@ -1,10 +1,10 @@
 // A whole visit, from the door to one of its endings. Its turns are both sides' transcripts.
 import ./air { level, smell, threshold }
 import ./errands { Errand }
-import ./host { Mind, react }
+import ./host { Agenda, Mind, react }
 import ./language { meaning }
 import ./room { Spot, Windows }
-import ./scents { Scent }
+import ./scents { Mix, Scent }
 import ./turn { Move, Situation, Turn }
 
 // The guest only has so many fingers.
@@ -29,12 +29,35 @@ pub type Visit {
   claim every turn in @turns {
     turn.reaction == react(turn.before.mind, @errand.agenda(), meaning(turn.smelled))
   }
+  // A point only counts on a turn that makes it.
+  claim every turn in @turns {
+    turn.after.mind.points_made
+      == turn.before.mind.points_made
+        + (if makes_next_point(turn, @errand.agenda()) { 1 } else { 0 })
+  }
+  // The guest never uncorks a fourth bottle, or one that's lost.
+  claim every turn in @turns {
+    if turn.move is :say(mix) { can_uncork(mix, @errand) }
+  }
 
 spec fn is_opening(room: Situation, errand: Errand) -> Bool {
   room.air == errand.leftovers()
     and room.mind == Mind { trust: errand.first_trust, points_made: 0, kindnesses: [] }
     and room.windows == Windows { is_left_open: false, is_right_open: false }
     and room.guest.is_on_rug()
+}
+
+spec fn makes_next_point(turn: Turn, agenda: Agenda) -> Bool {
+  mind = turn.before.mind
+  point = agenda.points.get(mind.points_made) else return false
+  turn.smelled == point.phrase.mix()
+    and (mind.points_made + 1 < agenda.points.size or mind.trust >= agenda.trust_needed)
+}
+
+spec fn can_uncork(mix: Mix, errand: Errand) -> Bool {
+  mix != Mix {}
+    and Scent.all.count(scent => mix.has(scent)) <= 3
+    and not (errand == :lost_bottle and mix.denial)
 }
 
 pub fn Visit.new(errand: Errand) -> Visit {
@@ -57,6 +80,16 @@ pub fn Visit.now(self) -> Situation {
 
 // It's none while the visit is still going on.
 pub fn Visit.ending(self) -> Ending? {
+  spec last = @now().mind
+  spec points = @errand.agenda().points.size
+  spec is_agreed = points > 0 and last.points_made == points
+  claim (result == :agreed) == is_agreed
+  claim (result == :thrown_out) == (last.trust == 0 and not is_agreed)
+  claim if result == :out_of_time { @turns.size == @errand.turns }
+  claim if result == :walked_out { @has_left }
+  claim (result is none)
+    == (not is_agreed and last.trust > 0 and @turns.size < @errand.turns and not @has_left)
+
   mind = @now().mind
   if mind.points_made > 0 and mind.points_made == @errand.agenda().points.size { return :agreed }
   if mind.trust == 0 { return :thrown_out }
@@ -65,6 +98,11 @@ pub fn Visit.ending(self) -> Ending? {
 }
 
 pub fn Visit.allows(self, move: Move) -> Bool {
+  // Nothing is allowed once the visit has ended. Until then, the guest is never stuck.
+  claim if @ending() is not none { not result }
+  claim if @ending() is none and move is :wait | :swing(_) { result }
+  claim if @ending() is none and move is :say(mix) { result == can_uncork(mix, @errand) }
+
   if @ending() is not none { return false }
   match move {
     :say(mix) => 1 <= mix.size() <= most_bottles and mix.scents().all(s => @errand.has_bottle(s))
@@ -118,4 +156,32 @@ pub fn Visit.level_at_nose(self, scent: Scent) -> Int {
 
   if @turns.last() is some(turn) { return level(turn.air, scent, turn.nose()) }
   level(@now().air, scent, @now().mind.spot())
+}
+
+// There's no agreement by accident. The host has smelled each point, after all the ones before it,
+// and had enough trust when it smelled the last.
+pub proof fn agreement_is_earned(visit: Visit, position: Int) {
+  spec agenda = visit.errand.agenda()
+
+  require visit.ending() == :agreed and 0 <= position < agenda.points.size
+
+  claim any turn in visit.turns {
+    turn.before.mind.points_made == position
+      and turn.smelled == agenda.points[position].phrase.mix()
+      and (position + 1 < agenda.points.size or turn.before.mind.trust >= agenda.trust_needed)
+  }
+
+  was_made(visit, position, visit.turns.size - 1)
+}
+
+proof fn was_made(visit: Visit, position: Int, latest: Int) {
+  require 0 <= latest < visit.turns.size
+    and 0 <= position < visit.turns[latest].after.mind.points_made
+  claim any turn in visit.turns {
+    turn.before.mind.points_made == position and makes_next_point(turn, visit.errand.agenda())
+  }
+
+  if latest > 0 and position < visit.turns[latest].before.mind.points_made {
+    was_made(visit, position, latest - 1)
+  }
 }
