@@ -1,18 +1,7 @@
 import ./turn { Move }
 import ./visit { replay }
 import ./language { Phrase }
-import ./scripts { played }
-
-// A way to earn all three of an errand's seals in one visit.
-table perfect_visit(errand: Errand) -> Str {
-  :sugar       => "you me not, you me danger, right window, you, me gift"
-  :mushrooms   => "you me not, danger, left window, you gift, you me"
-  :yesterday   => "left window, you me danger, you gift not, gift danger, wait, you me gift"
-  :jam         => "you me not, you danger, left window, gift danger not, me, me gift"
-  :lost_bottle => "you me, danger, you me, right window, me, danger"
-  :treaty      => "you me not, you gift danger, left window, you me gift, you gift not, you me danger"
-  :social_call => "wait"
-}
+import ./scripts { perfect_visit, played }
 
 test "every errand can be done within its par, and with full trust" {
   for errand in Errand.all.filter(errand => errand != :social_call) {
