@@ -1,5 +1,9 @@
-import test_tabs { css, open_tab, role, wait }
+import json
+import test_tabs { BrowserTab, css, open_tab, role, wait }
 import ./playing { choose_errand, color_on_stage, open_game, say, take_turn }
+import ./reading { expect_page_to_tell, expect_transcripts }
+import ./rules/diary { Bookmark }
+import ./rules/model { Game }
 
 with test_tabs
 
@@ -58,7 +62,30 @@ test "the longest captions don't overlap on a small laptop" {
   expect not tab.overflows_horizontally(css(".captions"))
 }
 
-test "clicking about at random never breaks the page" {
+// Random steps don't say what they clicked, so this takes the moves from the save.
+fn saved_game(tab: BrowserTab) -> Game {
+  bookmark = json.decode<Bookmark>(tab.stored(:local, "visit") else `{}`)
+  var saved = Game(bookmark.errand)
+  for move in bookmark.moves { expect saved.play(move) }
+  saved.has_left = bookmark.has_left
+  saved
+}
+
+test "clicking about at random never breaks the page, which tells the visit that was played" {
   set_time_limit(180s)
-  open_game().run_random_steps(60)
+  tab = open_game()
+  var transcripts_read = 0
+  for _ in 0..2 {
+    tab.run_random_steps(60)
+    wait(4s)
+    tab.press("escape")
+    played = saved_game(tab)
+    expect_page_to_tell(tab, played, played)
+    if played.lines.is_empty() { continue }
+    tab.click(if played.ending() is none { "Say goodbye" } else { "Read the transcripts" })
+    expect_transcripts(tab, saved_game(tab))
+    transcripts_read += 1
+  }
+
+  expect transcripts_read > 0
 }

@@ -1,0 +1,166 @@
+// Reads the page back, and compares it with a visit in the plain model. The words are written out
+// here again, so nothing that's expected comes from the code that draws them.
+import test_tabs { BrowserTab, css }
+import ./rules/lexicon { look_up }
+import ./rules/model { Game, Line, scent_words, terms_of }
+
+// While the air drifts, `told` is the game as it was before the latest move. Otherwise it's `game`.
+pub fn expect_page_to_tell(tab: BrowserTab, game: Game, told: Game) {
+  expect_captions(tab, game, is_drifting: told.lines.size < game.lines.size)
+
+  var levels = List<Text>(), strong = List<Text>()
+  for i, level in told.levels() {
+    levels.push("{scent_words[i]} {level}")
+    if level >= 20 { strong.push(scent_words[i]) }
+  }
+
+  expect tab.texts(css(".levels li")) == levels
+  expect tab.texts(css(".levels .strong .chip")) == strong
+
+  terms = terms_of(game.errand)
+  needs = if terms.needed > 0 { " needs {terms.needed} to agree" } else { "" }
+  expect tab.texts(css(".standing")) == ["Trust {told.trust}{needs}"]
+  expect tab.count(css(".trust .filled")) == told.trust
+  expect tab.count(css(".points .done")) == told.points_made
+  expect tab.texts(css(".turns-left, .afterward .quote")) == [
+    if told.ending() is some(ending) {
+      Text(headline(ending))
+    } else {
+      "{(terms.turns - game.lines.size).with_noun("turn")} left"
+    },
+  ]
+}
+
+fn expect_captions(tab: BrowserTab, game: Game, is_drifting: Bool) {
+  line = game.lines.last() else {
+    expect tab.count(css(".caption")) == 1 and tab.count(css(".welcome")) == 1
+    return
+  }
+
+  deed = if line.meant == "" { "{line.deed}." } else { "meant {saying(line.meant)}" }
+  var captions: List<Text> = ["Turn {game.lines.size}: you {deed}"]
+  if not is_drifting {
+    change = if line.trust_change == 0 { "" } else { " (trust {signed(line.trust_change)})" }
+    captions.push(
+      "Osmund smelled {if line.smelled == "" { "nothing." } else { saying(line.smelled) }}"
+    )
+    captions.push("It {mood(line.mood)}{change}. {saying(line.answer)}".trim())
+  }
+
+  expect tab.texts(css(".caption")) == captions
+  expect tab.texts(css(".captions .slips li")) == if is_drifting { [] } else { slips(line) }
+  expect tab.count(css(".caption.garbled"))
+    == if is_garbled(line) and not is_drifting { 1 } else { 0 }
+}
+
+// The transcripts have to be open.
+pub fn expect_transcripts(tab: BrowserTab, game: Game) {
+  var guest = List<Text>(), host = List<Text>(), garbled = List<Text>()
+  for i, line in game.lines {
+    guest.push("{i + 1} {if line.meant == "" { "I {line.deed}." } else { saying(line.meant) }}")
+    host.push("{i + 1} {host_line(line)}")
+    if is_garbled(line) { garbled.push("{i + 1}") }
+  }
+
+  expect tab.texts(css("dialog h2")) == [Text(headline(game.ending() else "none"))]
+  expect tab.texts(css(".line.guest")) == guest
+  expect tab.texts(css(".line.host")) == host
+  expect tab.texts(css(".host.garbled .turn")) == garbled
+
+  remarks = game.lines.count(line => line.meant != "")
+  length = game.lines.size.with_noun("turn")
+  expect tab.texts(css(".tally")) == [
+    if remarks == 0 {
+      "{length}, and no remarks."
+    } else {
+      "{length}. {remarks - garbled.size} of {remarks.with_noun("remark")} arrived as you meant."
+    },
+  ]
+  expect tab.texts(css("dialog .earned")) == game.seals().map(seal => match seal {
+    "agreed" => "Earned: Agreed"
+    "brisk" => "Earned: Within {terms_of(game.errand).par} turns"
+    else => "Earned: With full trust"
+  })
+
+  tab.click(css(".copy"))
+  expect tab.copied() == copied_text(game)
+}
+
+fn host_line(line: Line) -> Text {
+  var parts: List<Text> = [
+    if line.smelled == "" { "I smelled nothing." } else { "Osmund smelled {saying(line.smelled)}" },
+  ]
+  parts += slips(line)
+  if line.answer != "" { parts.push("I answered “{look_up(line.answer).words}”") }
+  if line.mood == "convinced" { parts.push("Point taken.") }
+  if line.trust_change != 0 { parts.push("Trust {signed(line.trust_change)}.") }
+  parts.join(" ")
+}
+
+fn copied_text(game: Game) -> Text {
+  var guest = "", host = ""
+  for i, line in game.lines {
+    guest += if line.meant == "" {
+      "{i + 1}. I {line.deed}.\n"
+    } else {
+      "{i + 1}. I meant {spelled(line.meant)}\n"
+    }
+
+    host += if line.smelled == "" {
+      "{i + 1}. I smelled nothing.\n"
+    } else {
+      "{i + 1}. I smelled {spelled(line.smelled)} and answered {spelled(line.answer)}\n"
+    }
+  }
+
+  "Still Hanging in the Air: {game.errand.title}\n\nMy transcript\n{guest}\nOsmund's transcript\n{host}"
+}
+
+// The scents that went astray, grouped by their reasons.
+fn slips(line: Line) -> List<Text> {
+  var scents_by_reason = Map<Text, Text>()
+  for i, scent in scent_words {
+    level = line.levels[i]
+    if line.meant.contains(scent) == (level >= 20) { continue }
+    reason: Text = if level >= 20 {
+      line.origins[i]
+    } else if level > 0 {
+      "arrived too faint"
+    } else {
+      "hadn't got there"
+    }
+
+    scents_by_reason.get_or_insert(reason, "") += "{scent} "
+  }
+
+  scents_by_reason.map((reason, scents) => scents + reason)
+}
+
+fn is_garbled(line: Line) -> Bool { line.meant != "" and line.meant != line.smelled }
+
+fn saying(scents: Str) -> Text {
+  if scents == "" { "" } else { "“{look_up(scents).words}” {scents}" }
+}
+
+fn spelled(scents: Str) -> Text { "“{look_up(scents).words}” ({scents.replace(" ", " + ")})" }
+
+fn signed(number: Int) -> Text {
+  if number > 0 { "+{number}" } else { "−{-number}" }
+}
+
+table mood(name: Str) -> Str {
+  "idle"        => "sips its tea"
+  "convinced"   => "takes your point"
+  "unconvinced" => "doesn't trust you enough"
+  "pleased"     => "is pleased"
+  "unmoved"     => "is unmoved"
+  else          => "is offended"
+}
+
+table headline(ending: Str) -> Str {
+  "agreed"      => "An understanding"
+  "thrown_out"  => "Shown the door"
+  "out_of_time" => "The candle has gone out"
+  "walked_out"  => "You take your leave"
+  else          => "The visit hasn't ended"
+}
