@@ -24,6 +24,11 @@ pub var visit = @bookmark.value.resume()
 // that nothing gives away what the host is about to smell.
 pub var told = @visit
 
+// The words are never about another visit, or more than a turn behind.
+tested claim @told.errand == @visit.errand
+  and @visit.turns.starts_with(@told.turns)
+  and @visit.turns.size - @told.turns.size <= 1
+
 pub var hand = Mix {}
 
 // What's open in front of the room.
