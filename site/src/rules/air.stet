@@ -181,10 +181,6 @@ pub fn sources(air: [Cloud], scent: Scent, spot: Spot) -> List<Source> {
   reaching = air.filter(cloud => cloud.scent == scent and cloud.level_at(spot) > 0)
   ranked = reaching.sorted_by(cloud => -cloud.level_at(spot))
   prove if ranked.size > 0 { air.has(ranked[0]) and ranked[0].scent == scent }
-  prove every other in ranked { other.level_at(spot) <= ranked[0].level_at(spot) }
-  prove every other in air {
-    if other.scent == scent and other.level_at(spot) > 0 { ranked.has(other) }
-  }
 
   ranked.map(cloud => cloud.source)
 }

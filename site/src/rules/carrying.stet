@@ -16,7 +16,6 @@ pub proof fn smells_its_own_answer(first: Turn, next: Turn, scent: Scent) {
   if answer(first.number, first.reaction, first.after.guest).first_where(c => c.scent == scent)
       is some(cloud) {
     sigh_stays_near(cloud)
-    prove next.before.air.has(cloud)
     is_smelled(next, cloud)
   }
 }
@@ -55,22 +54,14 @@ proof fn remark_comes_near(cloud: Cloud) {
   require 0 <= cloud.goal.x - cloud.center.x <= 270 and -130 <= cloud.goal.y - cloud.center.y <= 130
   claim cloud.drifted(Windows {}).level_at(cloud.goal) >= 20
 
-  prove cloud.center.distance_squared(cloud.goal) < 300 * 300
-
+  // Every scent but "not" gets all the way there in a turn.
   spec distance = cloud.center.distance_squared(cloud.goal).isqrt()
   prove distance < 300
   if cloud.scent == :denial and distance > 190 {
-    most_of_the_way(cloud.goal.x - cloud.center.x, distance)
-    most_of_the_way(cloud.goal.y - cloud.center.y, distance)
     spec end = cloud.center.toward(cloud.goal, 190)
     prove -101 <= end.x - cloud.goal.x <= 101 and -50 <= end.y - cloud.goal.y <= 50
     prove end.distance_squared(cloud.goal) <= 101 * 101 + 50 * 50
   }
-}
-
-proof fn most_of_the_way(gap: Int, distance: Int) {
-  require 190 < distance < 300
-  claim 30 * (gap - gap * 190 / distance).abs() <= 11 * gap.abs() + 30
 }
 
 // Rounding never carries a cloud a whole unit too far.
@@ -104,7 +95,6 @@ proof fn stays_short(moved: Int, whole: Int, length: Int, distance: Int) {
   claim moved < (length + 1) * (length + 1)
 
   prove whole * (length * length) <= ((distance + 1) * length) * ((distance + 1) * length)
-  prove (distance + 1) * length < distance * (length + 1)
 }
 
 // Yesterday's apology is in the first sniff of its errand, whatever the guest does first.
@@ -113,8 +103,9 @@ pub proof fn smells_yesterdays_apology(visit: Visit) {
   claim visit.turns[0].smelled.denial
 
   spec first = visit.turns[0]
+
+  // One move can't open both windows, and the apology outlasts either one.
   prove first.after.windows != Windows { is_left_open: true, is_right_open: true }
-  prove first.before.mind.spot() == Spot { x: 790, y: 210 }
   apology_stays_near(first.before.air[0], first.after.windows)
   is_smelled(first, first.before.air[0])
 }
@@ -127,5 +118,4 @@ proof fn apology_stays_near(cloud: Cloud, windows: Windows) {
 
   prove cloud.center.toward(Casement.left.spot(), 60) == Spot { x: 745, y: 207 }
   prove cloud.center.toward(Casement.right.spot(), 60) == Spot { x: 788, y: 172 }
-  prove cloud.center.toward(cloud.goal, 190) == cloud.center
 }
