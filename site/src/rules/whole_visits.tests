@@ -1,5 +1,7 @@
 // Plays whole visits by the rules and by the plain model, and compares them after every move.
+import json
 import random
+import ./diary { Bookmark }
 import ./errands { Errand }
 import ./host { Feeling }
 import ./language { Phrase }
@@ -54,10 +56,14 @@ fn played_out(errand: Errand, seed: u32) -> Game {
     compare(visit, game)
   }
 
+  expect json.decode<Bookmark>(json.encode(Bookmark.of(visit))).resume() == visit
   game
 }
 
-test "any visit goes as it does in the plain model" (errand: Errand, seed: u32) {
+test "any visit goes as it does in the plain model, and comes back from its save" (
+  errand: Errand,
+  seed: u32,
+) {
   _ = played_out(errand, seed)
 }
 
