@@ -25,6 +25,19 @@ test "two tabs each keep their own visit, and share the seals" {
   expect second.count(css(".earned")) == 2
 }
 
+test "a reload resumes whichever tab's visit was played last" {
+  set_time_limit(120s)
+  first = open_game()
+  second = open_game()
+  say(first, "you me")
+  choose_errand(second, "The Bad Jam")
+  take_turn(second, "Wait")
+  expect first.texts(css("h2")) == ["A Cup of Sugar"]
+  first.reload()
+  expect first.texts(css("h2")) == ["The Bad Jam"]
+  expect first.texts(css(".meant")) == ["Turn 1: you waited."]
+}
+
 test "a damaged save starts the first errand" {
   tab = open_blank_tab()
   tab.store(:local, "visit", `{"errand": "jam", "moves": [{"walk": {"x": -5, "y": 0}}]}`)

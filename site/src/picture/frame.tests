@@ -47,3 +47,17 @@ test "the candle burns down with the turns" {
 test "only the window that was opened is drawn open" {
   expect frame_at(played(:sugar, "right window"), 9.0).openness == [(:left, 0.0), (:right, 1.0)]
 }
+
+test "the first picture has the errand's own air" {
+  frame = frame_at(Visit(:yesterday), 0.0)
+  expect visible(frame).map(wisp => (wisp.scent, wisp.strength))
+    == [(:denial, 90.0), (:denial, 90.0)]
+  expect frame.air == Errand.yesterday.leftovers()
+}
+
+test "the host's answer is drawn once it has sniffed, and not before" {
+  visit = played(:mushrooms, "me danger")
+  expect not visible(frame_at(visit, 1.0)).any(wisp => wisp.source.speaker == :host)
+  answer_wisps = visible(frame_at(visit, 9.0)).filter(wisp => wisp.source.speaker == :host)
+  expect answer_wisps.map(wisp => wisp.scent) == [:you, :denial]
+}
