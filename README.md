@@ -28,30 +28,62 @@ the visit in progress.
 These three come from [SPEC.md](SPEC.md), and are **proved** of the code in site/src/rules.
 
 1. **Osmund interprets only the scents that are strong enough where it stands, including its own.**
-   A scent counts exactly when its clouds add up to 20 there. Nothing counts unless a cloud of it
-   reaches that spot, and a cloud that's strong enough is never overlooked, whoever made it. Each
-   remark and answer puts just its own scents in the air, and a cloud weakens every turn and stays
-   until it has faded away.
+   - A scent counts exactly when its clouds add up to 20 there, whoever made them.
+   - A remark or an answer lets out one cloud for each of its scents, at strength 100. A cloud has
+     all its strength in the middle, three quarters halfway out, and none at its edge.
+   - A cloud fades at its scent's rate, loses three tenths more to each open window, and stays until
+     it's below 5.
+   - With the windows shut, any "gift" or "not" in Osmund's answer is in its next sniff, and every
+     bottle that you uncork from the front of the rug is in that turn's.
+   - A visit begins in its errand's own air, and each turn in the air that the last one left. In
+     Yesterday's Apology, "not" is in the first sniff whatever you do.
 2. **The same set of scents always has the same literal meaning.** Order and repeats make no
-   difference, and the 32 sets are 32 different phrases.
+   difference, and the 32 sets are 32 different phrases. Which English words each has is only
+   tested.
 3. **Osmund's transcript records exactly what it smelled.** Each line is the set that was strong
    enough at that turn's sniff, and Osmund reacted to that set's meaning, whatever you intended. A
-   turn adds one line, and never changes an earlier one.
+   turn adds one line, and never changes an earlier one. Putting those lines on the page is only
+   tested.
 
-It's also proved that anything Osmund smells gets an answer, that a point only counts once it has
-been smelled in its turn, that the last point needs enough trust, that only an unkind phrase costs
-trust, and that recording a visit never takes a seal away.
+These are **proved** too:
+
+- Anything that Osmund smells gets an answer, which is its usual one unless the phrase is your next
+  point. No usual answer is a threat.
+- Trust changes by just what a phrase is worth, as the choices below say, and stays from 0 to 10.
+  Danger without "not" is always an unkind phrase.
+- There's no agreement unless Osmund has smelled every point in order, with enough trust at the last.
+- A visit ends just when Osmund agrees, trust reaches 0, the candle goes out or you leave. Until
+  then you can always wait, swing a window or uncork one to three of your bottles, and afterward you
+  can do nothing.
+- Each seal is earned just when its condition is met.
+- Recording a visit in the diary adds the seals that it earned and the phrases that Osmund smelled.
+  It adds nothing else, and takes nothing away.
+- The first of a scent's sources, which is the one that the transcript blames, is its strongest
+  cloud.
+
+The proofs are about calls that return, so they don't rule out a panic, and they stop at the edge of
+site/src/rules. Beyond it, the compiler **checks** that only saving a visit and switching the sound
+write to storage. No rule is left to a check at run time.
 
 These are **only tested**:
 
-- The paths that clouds take, how fast they fade, what the windows do, and how a cloud thins between
-  its middle and its edge.
-- The English words for each phrase, the four endings, and how seals are earned. A known solution
-  earns all three seals in each errand.
-- Everything that the page shows. Tests read back the captions, the levels, the transcripts and some
-  of the canvas's pixels, and cover the keys, the pointer, saving and small screens.
+- Each phrase's words, its worth and its usual answer. All 32 are compared with a table that's
+  written out by hand, in rules/lexicon.tests.
+- Each scent's speed and rate of fading, the paths that clouds take, a window's pull, walking, where
+  Osmund stands, and each errand's points, limits and opening air. Random visits are compared, move
+  by move, with a plain second version of the game in rules/model.tests. A known solution earns all
+  three seals in each errand.
+- Saving: that the page records each turn, that a visit comes back the same, and that the seals and
+  the phrasebook last through other errands, reloads and a second tab.
+- Everything that the page shows. The captions, levels and trust are compared with the second
+  version after every move of seven random visits and seven scripted ones, and the transcripts at
+  their ends. They're compared after clicking about at random too. Other tests read some of the
+  canvas's pixels, and cover the keys, the pointer and small screens.
 
 No test listens to the sound.
+
+To change the language or retune the air, change the lexicon or the model too, along with any claim
+that gives the figure. They repeat the rules on purpose, so don't merge them with the code.
 
 ## Choices that the brief left open
 
@@ -59,8 +91,9 @@ No test listens to the sound.
 - Its answers travel at two fifths of the speed of your remarks, and it first smells them on the
   next turn.
 - It stands closer as its trust grows, and shows you out when that reaches 0.
-- A kind phrase wins trust once in a visit. An unkind one costs trust every time, unless it's the
-  point that you've come to make next.
+- A kind phrase wins trust once in a visit, but not while it's a last point that Osmund refuses for
+  want of trust. An unkind one costs trust every time, unless it's the point that you've come to make
+  next.
 - Nothing can be unsaid, so there's no undo. A move that's made while the air is still drifting
   skips the rest of that animation.
 - When several clouds add up to a stray scent, the transcript blames the strongest.
@@ -70,7 +103,7 @@ No test listens to the sound.
 
 | In site/src | |
 |-|-|
-| rules/ | The language, the air, the host and the visit. It's all whole numbers, with no vars or views. |
+| rules/ | The language, the air, the host and the visit. It's all whole numbers, with no vars or views. carrying.stet has only proofs. |
 | picture/ | The canvas. frame.stet turns a visit into a moment to draw, and the rest draw it. |
 | views/ | The markup, each with its styles and page tests. |
 | game.stet | The page's state, and saving. |
