@@ -63,7 +63,8 @@ These are **proved** too:
 
 The proofs are about calls that return, so they don't rule out a panic, and they stop at the edge of
 site/src/rules. Beyond it, the compiler **checks** that only saving a visit and switching the sound
-write to storage. No rule is left to a check at run time.
+write to storage. A limit on a type, such as that a spot is inside the room or that a point has an
+answer, is **checked at run time** wherever the compiler can't prove it, and as a save is read.
 
 These are **only tested**:
 

@@ -136,7 +136,7 @@ pub table usual_answer(heard: Phrase) -> Phrase {
   :truce            => :friends
 }
 
-// The host never threatens its guest, and never answers a kindness with an alarm or an insult.
+// The host never threatens its guest, and only mentions danger after a kindness to deny it.
 claim every heard: Phrase {
   usual_answer(heard) is not (:threat | :enemies | :poison_offer | :poison_trade)
 }
