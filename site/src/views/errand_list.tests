@@ -31,3 +31,13 @@ test "yesterday's apology is at the nose from the start, and spoils an offer" {
   expect tab.texts(css(".smelled")) == ["Osmund smelled “No gift for you.” you gift not"]
   expect tab.texts(css(".slips li")) == ["not lingered from yesterday"]
 }
+
+test "a space that's pressed over the list keeps the visit in progress" {
+  tab = open_game()
+  choose_errand(tab, "The Bad Jam")
+  say(tab, "gift danger")
+  tab.click("Errands")
+  tab.press("space")
+  expect tab.texts(css(".briefing h2")) == ["The Bad Jam"]
+  expect tab.texts(css(".turns-left")) == ["19 turns left"]
+}
