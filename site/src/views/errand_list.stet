@@ -8,7 +8,7 @@ import ./seal_views { Seals }
 pub view ErrandList() {
   <dialog.Dialog class="folio" aria-label="Errands" on.close={game.close_sheet()}>
     <header>
-      <h2>"Reasons to call on Osmund"</h2>
+      <h2 tabindex="-1" autofocus>"Reasons to call on Osmund"</h2>
       if game.can_leave {
         <p class="muted">"Choosing one abandons the visit that you're on."</p>
       }
