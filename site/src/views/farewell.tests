@@ -88,3 +88,12 @@ test "transcripts that were opened early and closed stay closed" {
   wait(3s)
   expect tab.count(css("dialog")) == 0
 }
+
+test "the transcripts still come if the phrasebook was open as the visit ended" {
+  tab = open_game()
+  say(tab, "you me danger")
+  tab.click("Phrasebook")
+  wait(3s)
+  tab.click("Close")
+  expect tab.texts(css("dialog h2")) == ["Shown the door"]
+}
