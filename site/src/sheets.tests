@@ -1,5 +1,5 @@
 // What holds for every sheet that opens in front of the room.
-import test_tabs { css }
+import test_tabs { css, wait }
 import ./game { Sheet }
 import ./playing { choose_errand, open_game, say }
 
@@ -27,5 +27,27 @@ test "a sheet opens with nothing ready to be pressed, so a stray key loses no vi
     }
 
     tab.press("escape")
+  }
+}
+
+test "a visit ends with its transcripts just once, whatever is read meanwhile and whenever" {
+  set_time_limit(180s)
+  tab = open_game()
+  for sheet in Sheet.all.filter(sheet => sheet != :transcripts) {
+    // The sniff comes 1.4 seconds after the last move, and the transcripts are due 2 seconds later.
+    for (opened_after, read_for) in [(0s, 1s), (0s, 5s), (2s, 5s)] {
+      choose_errand(tab, "A Cup of Sugar")
+      for key in ["1", "2", "4", "u"] { tab.press(key) }
+      wait(opened_after)
+      tab.click(button_for(sheet))
+      wait(read_for)
+      expect tab.attribute(css("dialog"), "aria-label") == button_for(sheet)
+      tab.press("escape")
+      wait(3s)
+      expect tab.texts(css("dialog h2:focus")) == ["Shown the door"]
+      tab.press("escape")
+      wait(3s)
+      expect tab.count(css("dialog")) == 0
+    }
   }
 }
