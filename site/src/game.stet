@@ -83,7 +83,8 @@ action tell_after_drift() {
   if @told.turns.last() is some(turn) { sound.chord(turn.smelled) }
   if @visit.ending() is none { return }
   await sleep(last_word_time)
-  if @sheet is none { @sheet = :transcripts }
+  await until @sheet is none
+  @sheet = :transcripts
 }
 
 pub live can_leave = not @visit.turns.is_empty() and @visit.ending() is none

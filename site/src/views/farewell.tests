@@ -97,3 +97,14 @@ test "the transcripts still come if the phrasebook was open as the visit ended" 
   tab.click("Close")
   expect tab.texts(css("dialog h2")) == ["Shown the door"]
 }
+
+// "Try again" comes up about where "Close" was.
+test "a double click on another sheet's Close doesn't go through to the transcripts" {
+  tab = open_game()
+  tab.resize(1280, 480)
+  say(tab, "you me danger")
+  tab.click("Phrasebook")
+  wait(3s)
+  tab.double_click("Close")
+  expect tab.texts(css("dialog h2")) == ["Shown the door"]
+}
