@@ -108,3 +108,11 @@ test "a double click on another sheet's Close doesn't go through to the transcri
   tab.double_click("Close")
   expect tab.texts(css("dialog h2")) == ["Shown the door"]
 }
+
+test "the transcripts can be read on a phone that's held sideways" {
+  tab = open_game()
+  borrow_sugar(tab)
+  tab.resize(568, 270)
+  room = tab.bounding_box(css(".transcripts")).height - tab.bounding_box(css(".titles")).height
+  expect room >= tab.bounding_box(css(".transcripts ol > li:first-child")).height
+}
