@@ -1,7 +1,7 @@
 // What holds for every sheet that opens in front of the room.
-import test_tabs { css, wait }
+import test_tabs { BrowserTab, css, wait }
 import ./game { Sheet }
-import ./playing { choose_errand, open_game, say }
+import ./playing { borrow_sugar, choose_errand, open_game, say }
 
 with test_tabs
 
@@ -49,5 +49,30 @@ test "a visit ends with its transcripts just once, whatever is read meanwhile an
       wait(3s)
       expect tab.count(css("dialog")) == 0
     }
+  }
+}
+
+// What's between a sheet's heading and its buttons is the part that there is to read.
+fn expect_room_to_read(tab: BrowserTab) {
+  for width in [320, 568, 844, 1280] {
+    for height in [256, 340, 480, 568, 640, 641, 740] {
+      tab.resize(width, height)
+      expect tab.bounding_box(css("dialog > :nth-child(2)")).height >= F64(height) / 3.0
+      expect not tab.overflows_horizontally(css("dialog"))
+
+      // This scrolls to the button, and fails if it can't be reached.
+      tab.hover(css("dialog > footer > button:last-child"))
+    }
+  }
+}
+
+test "on any screen, a sheet has a third of the height to be read in, and its buttons in reach" {
+  set_time_limit(180s)
+  tab = open_game()
+  for sheet in Sheet.all {
+    // An agreement has the longest heading, and the most buttons.
+    if sheet == :transcripts { borrow_sugar(tab) } else { tab.click(button_for(sheet)) }
+    expect_room_to_read(tab)
+    tab.press("escape")
   }
 }
