@@ -83,6 +83,11 @@ dialog.folio > * { margin: 0 }
 dialog.folio h2 { margin: 0; outline: none; color: var(--candle); font: 1.9rem / 1.15 var(--font-heading) }
 dialog.folio > footer { display: flex; flex-wrap: wrap; justify-content: end; gap: 8px }
 
+/* On a low screen the header and footer would leave the middle no room, so all three scroll. */
+@media (max-height: 640px) {
+  dialog.folio { grid-template-rows: repeat(3, max-content); overflow-y: auto }
+}
+
 /* The room gives up width on a low screen, so that the bottles stay in view. */
 @media (min-width: 1001px) {
   .page { max-width: clamp(1160px, (100dvh - 270px) * 1080 / 560 + 374px, 1720px) }
