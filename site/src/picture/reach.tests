@@ -1,4 +1,5 @@
 import ../rules/air { Source }
+import ../rules/scripts { played }
 import ./stage { squash }
 
 const middle = Spot { x: 500, y: 200 }
@@ -28,4 +29,11 @@ test "a faint cloud has no line unless another adds to it, and other scents have
   expect trace_reach([cloud_of(19)], :gift).is_empty()
   expect not trace_reach([cloud_of(19), cloud_of(19)], :gift).is_empty()
   expect trace_reach([cloud_of(80)], :me).is_empty()
+}
+
+test "a scent that's only just smelled still has a line" {
+  visit = played(:social_call, "not, wait, wait, wait, wait, wait, wait")
+  turn = visit.turns[6]
+  expect turn.smelled.denial and visit.level_at_nose(:denial) == 20
+  expect not trace_reach(turn.air, :denial).is_empty()
 }
