@@ -1,4 +1,6 @@
-import ../rules/air { Source }
+import random
+import ../rules/air { Source, smell }
+import ../rules/host { Mind }
 import ../rules/scripts { played }
 import ./stage { squash }
 
@@ -36,4 +38,32 @@ test "a scent that's only just smelled still has a line" {
   turn = visit.turns[6]
   expect turn.smelled.denial and visit.level_at_nose(:denial) == 20
   expect not trace_reach(turn.air, :denial).is_empty()
+}
+
+// A point is inside a closed line if a ray from it crosses the line an odd number of times.
+fn is_inside(point: Point, line: [Segment]) -> Bool {
+  crossed = line.count(segment => {
+    (from, to) = (segment.from, segment.to)
+    (from.y > point.y) != (to.y > point.y)
+      and from.x + (to.x - from.x) * (point.y - from.y) / (to.y - from.y) < point.x
+  })
+
+  crossed % 2 == 1
+}
+
+test "the trunk is inside a scent's line just when it smells that scent" (seed: u32) {
+  var dice = random.new(seed)
+  nose = Mind { trust: dice.below(11) }.spot()
+
+  var air = List.filled_by(1 + dice.below(3), _ => Cloud {
+    ..cloud_of(5),
+    center: Spot { x: nose.x - 60 + dice.below(121), y: nose.y - 60 + dice.below(121) },
+    radius: 150 + dice.below(151),
+  })
+
+  // The hard cases are the last strength that isn't smelled, and the first that is.
+  while not smell(air, nose).gift { air[0].strength += 1 }
+  expect is_inside(in_air(nose), trace_reach(air, :gift))
+  air[0].strength -= 1
+  expect not is_inside(in_air(nose), trace_reach(air, :gift))
 }
