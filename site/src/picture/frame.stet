@@ -4,7 +4,7 @@
 import math { pi }
 import ../rules/air { Cloud, Source, drift, full_strength }
 import ../rules/host { Feeling }
-import ../rules/room { Casement, Windows }
+import ../rules/room { Casement, Spot, Windows }
 import ../rules/scents { Mix, Scent }
 import ../rules/turn { Turn, answer, remark }
 import ../rules/visit { Visit }
@@ -26,12 +26,14 @@ pub data GuestPose { feet: Point, stepping: F64 = 0.0, pouring: F64 = 0.0, bottl
 // `since_sniff` is negative while the air is still drifting.
 pub data HostPose { nose: Point, smelled: Mix = Mix {}, feeling: Feeling = :idle, since_sniff: F64 }
 
-// `air` is the rules' own air at the sniff, and `stillness` rises to 1 as the wisps settle there.
+// `air` and `nose` are the rules' own at the sniff, and `stillness` rises to 1 as the wisps settle
+// there.
 pub data Frame {
   guest: GuestPose,
   host: HostPose,
   wisps: List<Wisp>,
   air: List<Cloud>,
+  nose: Spot,
   stillness: F64,
   openness: List<(Casement, F64)>,
   candle: F64,
@@ -48,6 +50,7 @@ pub fn frame_at(visit: Visit, elapsed: F64) -> Frame {
     host: host_pose(turn, old_nose, elapsed),
     wisps: drifting_wisps(turn, old_nose, progress) + answering_wisps(turn, elapsed),
     air: turn.air,
+    nose: turn.nose(),
     stillness: ease((elapsed - drift_seconds + 0.15) * 3.0),
     openness: openness(turn.before.windows, turn.after.windows, ease(elapsed * 2.0)),
     candle: 1.0 - (F64(turn.number - 1) + progress) / F64(visit.errand.turns),
@@ -61,6 +64,7 @@ fn opening_frame(visit: Visit) -> Frame {
     host: HostPose { nose: in_air(now.mind.spot()), since_sniff: 99.0 },
     wisps: now.air.map(cloud => wisp_of(cloud)),
     air: now.air,
+    nose: now.mind.spot(),
     stillness: 1.0,
     openness: openness(now.windows, now.windows, 1.0),
     candle: 1.0,

@@ -22,7 +22,7 @@ test "at the sniff, the picture has the air that the host smelled" (
   turn = visit.turns.last() else return
   frame = frame_at(visit, drift_seconds)
   expect are_alike(visible(frame), turn.air.map(cloud => wisp_of(cloud)))
-  expect frame.air == turn.air
+  expect frame.air == turn.air and frame.nose == turn.before.mind.spot()
   expect frame.host.nose == in_air(turn.before.mind.spot()) and frame.host.smelled == turn.smelled
 }
 

@@ -1,20 +1,22 @@
 // Draws what explains the clouds: the line round each scent's reach, and the name tags.
 import browser
 import ../rules/air { Cloud }
+import ../rules/room { Spot }
 import ../rules/scents { Scent }
 import ./brush { Pen, tint }
 import ./reach { trace_reach }
 import ./tags { Tag }
 
-// Tracing is slow, so the lines are kept until the air changes.
-pub type Outlines { air: List<Cloud> = [], paths: List<(Scent, Path2D)> = [] }
+// Tracing is slow, so the lines are kept until the air or the nose changes.
+pub type Outlines { air: List<Cloud> = [], nose: Spot? = none, paths: List<(Scent, Path2D)> = [] }
 
 pub fn Outlines.new() -> Outlines { Outlines {} }
 
-pub fn Outlines.draw(edit self, pen: Pen, air: List<Cloud>, alpha: F64) {
-  if air != @air {
+pub fn Outlines.draw(edit self, pen: Pen, air: List<Cloud>, nose: Spot, alpha: F64) {
+  if air != @air or nose != @nose {
     @air = air
-    @paths = Scent.all.map(scent => (scent, outline(air, scent)))
+    @nose = nose
+    @paths = Scent.all.map(scent => (scent, outline(air, scent, nose)))
   }
 
   pen.line_width = 1.3
@@ -25,9 +27,9 @@ pub fn Outlines.draw(edit self, pen: Pen, air: List<Cloud>, alpha: F64) {
   }
 }
 
-fn outline(air: [Cloud], scent: Scent) -> Path2D {
+fn outline(air: [Cloud], scent: Scent, nose: Spot) -> Path2D {
   path = Path2D()
-  for segment in trace_reach(air, scent) {
+  for segment in trace_reach(air, scent, nose) {
     path.move_to(segment.from.x, segment.from.y)
     path.line_to(segment.to.x, segment.to.y)
   }

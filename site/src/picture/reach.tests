@@ -17,7 +17,7 @@ fn cloud_of(strength: Int) -> Cloud {
 }
 
 test "one cloud's line is the circle on which it thins to the threshold" {
-  segments = trace_reach([cloud_of(80)], :gift)
+  segments = trace_reach([cloud_of(80)], :gift, middle)
   expect segments.size > 40
   for segment in segments {
     offset = segment.from - in_air(middle)
@@ -28,16 +28,16 @@ test "one cloud's line is the circle on which it thins to the threshold" {
 }
 
 test "a faint cloud has no line unless another adds to it, and other scents have none" {
-  expect trace_reach([cloud_of(19)], :gift).is_empty()
-  expect not trace_reach([cloud_of(19), cloud_of(19)], :gift).is_empty()
-  expect trace_reach([cloud_of(80)], :me).is_empty()
+  expect trace_reach([cloud_of(19)], :gift, middle).is_empty()
+  expect not trace_reach([cloud_of(19), cloud_of(19)], :gift, middle).is_empty()
+  expect trace_reach([cloud_of(80)], :me, middle).is_empty()
 }
 
 test "a scent that's only just smelled still has a line" {
   visit = played(:social_call, "not, wait, wait, wait, wait, wait, wait")
   turn = visit.turns[6]
   expect turn.smelled.denial and visit.level_at_nose(:denial) == 20
-  expect not trace_reach(turn.air, :denial).is_empty()
+  expect not trace_reach(turn.air, :denial, turn.nose()).is_empty()
 }
 
 // A point is inside a closed line if a ray from it crosses the line an odd number of times.
@@ -63,7 +63,7 @@ test "the trunk is inside a scent's line just when it smells that scent" (seed: 
 
   // The hard cases are the last strength that isn't smelled, and the first that is.
   while not smell(air, nose).gift { air[0].strength += 1 }
-  expect is_inside(in_air(nose), trace_reach(air, :gift))
+  expect is_inside(in_air(nose), trace_reach(air, :gift, nose))
   air[0].strength -= 1
-  expect not is_inside(in_air(nose), trace_reach(air, :gift))
+  expect not is_inside(in_air(nose), trace_reach(air, :gift, nose))
 }

@@ -39,7 +39,7 @@ pub fn Painter.paint(edit self, frame: Frame, viewing: Viewing) {
   // Most of the haze goes behind the two of them, and a veil of it in front.
   @haze.mix(frame.wisps, seconds)
   @haze.draw(@pen, 0.85)
-  @outlines.draw(@pen, frame.air, frame.stillness)
+  @outlines.draw(@pen, frame.air, frame.nose, frame.stillness)
   draw_guest(@pen, frame.guest, seconds)
   draw_osmund(@pen, frame.host, seconds)
   @haze.draw(@pen, 0.35)
