@@ -62,3 +62,20 @@ test "with an empty hand, the tray gives the next point, or says that trust is s
   expect tab.texts(css(".meaning"))
     == ["Trust is 4, and your last point needs 7. Say something kind and new."]
 }
+
+test "a kind last point that would be refused isn't advised as a way to win trust" {
+  tab = open_game()
+  choose_errand(tab, "The Trampled Mushrooms")
+  say(tab, "me danger not")
+  take_turn(tab, "Step closer")
+  for _ in 0..2 { say(tab, "you gift") }
+  take_turn(tab, "Open left window")
+  say(tab, "you gift")
+  advice = tab.texts(css(".meaning"))
+  say(tab, "you me")
+  expect tab.texts(css(".smelled, .standing"))
+    == ["Osmund smelled “We are friends.” you me", "Trust 3 needs 7 to agree"]
+  expect advice == ["Trust is 3, and your last point needs 7. Say something else, kind and new."]
+  tab.click("Phrasebook")
+  expect tab.has_text(css("hgroup"), "but not while Osmund refuses it as your last point")
+}
