@@ -48,7 +48,7 @@ pub view Phrasebook() {
       <hgroup>
         <h2 tabindex="-1" autofocus>"Phrasebook"</h2>
         <p>
-          "A kind phrase wins trust once in a visit. An unkind one costs it every time, unless it's your next point."
+          "A kind phrase wins trust once in a visit, but not while Osmund refuses it as your last point. An unkind one costs it every time, unless it's your next point."
         </p>
       </hgroup>
       <data_table.Search table={@table} label="Search the phrases"/>

@@ -62,7 +62,7 @@ view Prompt() {
   if @agenda.points.get(@mind.points_made) is some(point) {
     if @mind.is_too_wary(@agenda) {
       <small>"Trust is {@mind.trust}, and your last point needs {@agenda.trust_needed}. "</small>
-      <span class="quote">"Say something kind and new."</span>
+      <span class="quote">"Say something else, kind and new."</span>
     } else {
       <small>"Pick up to {most_bottles} bottles. Osmund needs to smell "</small>
       <span><Saying mix={point.phrase.mix()}/></span>

@@ -60,7 +60,7 @@ test "with an empty hand, the tray gives the next point, or says that trust is s
   for button in ["Step closer", "Wait", "Wait"] { take_turn(tab, button) }
   say(tab, "me not")
   expect tab.texts(css(".meaning"))
-    == ["Trust is 4, and your last point needs 7. Say something kind and new."]
+    == ["Trust is 4, and your last point needs 7. Say something else, kind and new."]
 }
 
 test "a kind last point that would be refused isn't advised as a way to win trust" {
