@@ -51,6 +51,11 @@ pub fn react(mind: Mind, agenda: Agenda, heard: Phrase) -> Reaction {
 
   claim result.mind.trust == (mind.trust + (if counts { heard.warmth } else { 0 })).clamp(0, 10)
 
+  // A kindness is only used up when it counts, and a refusal costs the guest nothing.
+  claim result.mind.kindnesses.has(heard)
+    == (mind.kindnesses.has(heard) or (heard.warmth > 0 and counts))
+  claim if is_due and result.feeling != :convinced { result.mind == mind }
+
   // It gives the answer that the phrasebook promises, unless the phrase is the next point.
   claim if not is_due { result.answer == usual_answer(heard) }
   claim if is_due {

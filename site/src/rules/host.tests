@@ -36,6 +36,18 @@ test "the last point needs enough trust" {
   expect react(Mind { ..wary, trust: 6 }, agenda, :request).feeling == :convinced
 }
 
+test "a kind last point that's refused still wins its trust once it's taken" {
+  making_up = Agenda {
+    points: [Point { task: "Make up", phrase: :friends, answer: :friends }],
+    trust_needed: 6,
+  }
+
+  refused = react(Mind { trust: 5 }, making_up, :friends).mind
+  warmed = react(refused, making_up, :pardon).mind
+  expect refused.trust == 5 and warmed.trust == 6
+  expect react(warmed, making_up, :friends).mind.trust == 8
+}
+
 test "the host stands closer to a guest that it trusts" {
   expect Mind { trust: 0 }.spot().x == 850 and Mind { trust: 10 }.spot().x == 730
 }
