@@ -12,6 +12,21 @@ Chromium. Running it or its tests needs Node 22.15 or later, and the tests need 
     stet prove          # proves the claims
     stet release        # writes the site to site/dist
 
+## Questions for the owner
+
+SPEC.md doesn't settle these.
+
+1. **Should each tab keep its own visit through a reload?** There's one save. If you so much as pick
+   an errand in a second tab and then reload the first, the first's visit is gone, though its seals
+   and phrases stay. A save for each tab would keep it.
+2. **Should a visit that's abandoned end with its transcripts?** Picking an errand, even the current
+   one, drops the visit after one line of warning. It could ask first, or show the transcripts.
+3. **Should the keys reach every spot on the rug?** A click walks any distance up to a stride, in
+   any direction. The keys only take whole strides, in four. Every seal can be earned with them.
+4. **Should the sniff stay a secret until it's shown?** For the 1.4 seconds that the air drifts, the
+   phrasebook's ticks and the errands' seals are already up to date, and the controls dim if the
+   visit is about to end. The move can't be taken back by then. They could wait for the sniff.
+
 ## How to play
 
 Each errand has a few points to get across, in order, before the candle goes out. On a turn you
@@ -28,13 +43,13 @@ the visit in progress.
 These three come from [SPEC.md](SPEC.md), and are **proved** of the code in site/src/rules.
 
 1. **Osmund interprets only the scents that are strong enough where it stands, including its own.**
-   - A scent counts exactly when its clouds add up to 20 there, whoever made them.
+   - A scent counts exactly when its clouds add up to 20 or more there, whoever made them.
    - A remark or an answer lets out one cloud for each of its scents, at strength 100. A cloud has
      all its strength in the middle, three quarters halfway out, and none at its edge.
    - A cloud fades at its scent's rate, loses three tenths more to each open window, and stays until
      it's below 5.
    - With the windows shut, any "gift" or "not" in Osmund's answer is in its next sniff, and every
-     bottle that you uncork from the front of the rug is in that turn's.
+     bottle that you uncork from the rug's very edge, on Osmund's side, is in that turn's.
    - A visit begins in its errand's own air, and each turn in the air that the last one left. In
      Yesterday's Apology, "not" is in the first sniff whatever you do.
 2. **The same set of scents always has the same literal meaning.** Order and repeats make no
@@ -50,7 +65,8 @@ These are **proved** too:
 - Anything that Osmund smells gets an answer, which is its usual one unless the phrase is your next
   point. No usual answer is a threat.
 - Trust changes by just what a phrase is worth, as the choices below say, and stays from 0 to 10.
-  Danger without "not" is always an unkind phrase.
+  A last point that's refused changes nothing in Osmund's mind. Danger without "not" is always an
+  unkind phrase.
 - There's no agreement unless Osmund has smelled every point in order, with enough trust at the last.
 - A visit ends just when Osmund agrees, trust reaches 0, the candle goes out or you leave. Until
   then you can always wait, swing a window or uncork one to three of your bottles, and afterward you
@@ -58,8 +74,8 @@ These are **proved** too:
 - Each seal is earned just when its condition is met.
 - Recording a visit in the diary adds the seals that it earned and the phrases that Osmund smelled.
   It adds nothing else, and takes nothing away.
-- The first of a scent's sources, which is the one that the transcript blames, is its strongest
-  cloud.
+- Of the clouds that add up to a scent, the one that's put first for blame is the strongest at
+  Osmund's nose. Naming it in the transcript is only tested.
 
 The proofs are about calls that return, so they don't rule out a panic, and they stop at the edge of
 site/src/rules. Beyond it, the compiler **checks** that only saving a visit and switching the sound
@@ -80,6 +96,9 @@ These are **only tested**:
   version after every move of seven random visits and seven scripted ones, and the transcripts at
   their ends. They're compared after clicking about at random too. Other tests read some of the
   canvas's pixels, and cover the keys, the pointer and small screens.
+- That Osmund's trunk is inside a scent's thin line just when it smelled that scent. Elsewhere the
+  line is an estimate.
+- That every dialog opens with no button under the keys, and has room to be read on a low screen.
 
 No test listens to the sound.
 
@@ -94,7 +113,9 @@ that gives the figure. They repeat the rules on purpose, so don't merge them wit
 - It stands closer as its trust grows, and shows you out when that reaches 0.
 - A kind phrase wins trust once in a visit, but not while it's a last point that Osmund refuses for
   want of trust. An unkind one costs trust every time, unless it's the point that you've come to make
-  next.
+  next. At full trust, a kind phrase is used up for nothing.
+- The transcripts come up two seconds after the last sniff, or once you've closed any dialog that's
+  open then. After a reload they wait behind their button.
 - Nothing can be unsaid, so there's no undo. A move that's made while the air is still drifting
   skips the rest of that animation.
 - When several clouds add up to a stray scent, the transcript blames the strongest.
