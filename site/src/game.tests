@@ -1,5 +1,5 @@
 import test_tabs { BrowserTab, css, open_blank_tab }
-import ./playing { borrow_sugar, choose_errand, open_game, say, take_turn }
+import ./playing { borrow_sugar, choose_errand, open_game, say, standing, take_turn }
 
 with test_tabs
 
@@ -36,6 +36,33 @@ test "a reload resumes whichever tab's visit was played last" {
   first.reload()
   expect first.texts(css("h2")) == ["The Bad Jam"]
   expect first.texts(css(".meant")) == ["Turn 1: you waited."]
+}
+
+test "a reload keeps each tab's own visit, and a new tab takes up the one that was played last" {
+  set_time_limit(120s)
+  first = open_game()
+  say(first, "you me")
+  second = open_game()
+  choose_errand(second, "The Bad Jam")
+  take_turn(second, "Wait")
+  second.reload()
+  first.reload()
+  expect standing(first) == ["13 turns left", "A Cup of Sugar", "Trust 5 needs 6 to agree"]
+  expect standing(second) == ["19 turns left", "The Bad Jam", "Trust 5 needs 7 to agree"]
+  expect standing(open_game()) == standing(second)
+}
+
+test "a tab that hasn't moved keeps what it took up, even if nothing had been saved" {
+  set_time_limit(120s)
+  first = open_game()
+  second = open_game()
+  take_turn(second, "Wait")
+  third = open_game()
+  take_turn(second, "Wait")
+  first.reload()
+  third.reload()
+  expect first.texts(css(".turns-left")) == ["14 turns left"]
+  expect third.texts(css(".turns-left")) == ["13 turns left"]
 }
 
 test "a damaged save starts the first errand" {

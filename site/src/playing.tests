@@ -39,3 +39,8 @@ pub fn choose_errand(tab: BrowserTab, title: Str) {
   tab.click(role(:button, "Errands"))
   tab.click(css(".errand", showing: title))
 }
+
+// The turns that are left, the errand and the trust.
+pub fn standing(tab: BrowserTab) -> List<Text> {
+  tab.texts(css(".turns-left, .briefing h2, .standing"))
+}
