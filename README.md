@@ -16,14 +16,11 @@ Chromium. Running it or its tests needs Node 22.15 or later, and the tests need 
 
 SPEC.md doesn't settle these.
 
-1. **Should each tab keep its own visit through a reload?** There's one save. If you so much as pick
-   an errand in a second tab and then reload the first, the first's visit is gone, though its seals
-   and phrases stay. A save for each tab would keep it.
-2. **Should a visit that's abandoned end with its transcripts?** Picking an errand, even the current
+1. **Should a visit that's abandoned end with its transcripts?** Picking an errand, even the current
    one, drops the visit after one line of warning. It could ask first, or show the transcripts.
-3. **Should the keys reach every spot on the rug?** A click walks any distance up to a stride, in
+2. **Should the keys reach every spot on the rug?** A click walks any distance up to a stride, in
    any direction. The keys only take whole strides, in four. Every seal can be earned with them.
-4. **Should the sniff stay a secret until it's shown?** For the 1.4 seconds that the air drifts, the
+3. **Should the sniff stay a secret until it's shown?** For the 1.4 seconds that the air drifts, the
    phrasebook's ticks and the errands' seals are already up to date, and the controls dim if the
    visit is about to end. The move can't be taken back by then. They could wait for the sniff.
 
@@ -36,7 +33,7 @@ end by saying goodbye, closes with your transcript beside Osmund's.
 
 There are six errands, with three seals each, and a social call with no aim at all. The phrasebook
 lists what every mixture means, and "How to play" lists the keys. The browser keeps your seals and
-the visit in progress.
+each tab's visit.
 
 ## The rules that it keeps
 
@@ -91,7 +88,8 @@ These are **only tested**:
   by move, with a plain second version of the game in rules/model.tests. A known solution earns all
   three seals in each errand.
 - Saving: that the page records each turn, that a visit comes back the same, and that the seals and
-  the phrasebook last through other errands, reloads and a second tab.
+  the phrasebook last through other errands, reloads and a second tab. Up to three tabs open, play,
+  reload and close at random, and each has to keep its own visit.
 - Everything that the page shows. The captions, levels and trust are compared with the second
   version after every move of seven random visits and seven scripted ones, and the transcripts at
   their ends. They're compared after clicking about at random too. Other tests read some of the
@@ -119,7 +117,9 @@ that gives the figure. They repeat the rules on purpose, so don't merge them wit
 - Nothing can be unsaid, so there's no undo. A move that's made while the air is still drifting
   skips the rest of that animation.
 - When several clouds add up to a stray scent, the transcript blames the strongest.
-- Each tab plays its own visit, and a reload resumes whichever was played last.
+- Each tab keeps its own visit through a reload, even one that it hasn't moved in, so long as the
+  browser can save. A new tab takes up whichever was played last. A move, a goodbye or beginning an
+  errand counts as playing, and opening or reloading a tab doesn't. Seals and phrases are shared.
 
 ## The code
 

@@ -70,4 +70,4 @@ view OpenSheet(sheet: game.Sheet) {
 
 // Only saving a visit and switching the sound write to storage, so no other handler can wipe the
 // diary.
-claim never uses Storage.set except [game.save, sound.toggle]
+claim never uses Storage.set except [game.save, game.keep_in_tab, sound.toggle]

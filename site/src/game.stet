@@ -15,10 +15,15 @@ const last_word_time = 2s
 live saved_diary = storage.slot("diary", Diary {})
 pub live diary = @saved_diary.value
 
-// It's only read as the page opens, so another tab can't change the visit under the player.
-live bookmark = storage.slot("visit", Bookmark {})
+// Each tab has its own bookmark, and one that has none yet takes up the visit that was played last.
+// Both are only read as the page opens, so another tab can't change the visit under the player.
+live own_bookmark = storage.slot("own-visit", Bookmark {}, area: :session, shows_notice: false)
+live last_played = storage.slot("visit", Bookmark {})
 
-pub var visit = @bookmark.value.resume()
+pub var visit = (@own_bookmark.found else @last_played.value).resume()
+
+// A visit is this tab's own from the start, though taking it up doesn't count as playing it.
+task take_up_visit { keep_in_tab() }
 
 // The visit as far as the words on the page tell it. It's a turn behind while the air drifts, so
 // that nothing gives away what the host is about to smell.
@@ -108,9 +113,12 @@ pub fn begin(errand: Errand) {
 
 fn save() {
   latest = @visit
-  @bookmark.set(Bookmark.of(latest))
+  keep_in_tab()
+  @last_played.set(Bookmark.of(latest))
   @saved_diary.change(it => it.record(latest))
 }
+
+fn keep_in_tab() { @own_bookmark.set(Bookmark.of(@visit)) }
 
 pub fn open_sheet(sheet: Sheet) {
   // Someone who has already read the transcripts shouldn't be shown them again.

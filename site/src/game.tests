@@ -25,19 +25,6 @@ test "two tabs each keep their own visit, and share the seals" {
   expect second.count(css(".earned")) == 2
 }
 
-test "a reload resumes whichever tab's visit was played last" {
-  set_time_limit(120s)
-  first = open_game()
-  second = open_game()
-  say(first, "you me")
-  choose_errand(second, "The Bad Jam")
-  take_turn(second, "Wait")
-  expect first.texts(css("h2")) == ["A Cup of Sugar"]
-  first.reload()
-  expect first.texts(css("h2")) == ["The Bad Jam"]
-  expect first.texts(css(".meant")) == ["Turn 1: you waited."]
-}
-
 test "a reload keeps each tab's own visit, and a new tab takes up the one that was played last" {
   set_time_limit(120s)
   first = open_game()
@@ -65,6 +52,21 @@ test "a tab that hasn't moved keeps what it took up, even if nothing had been sa
   expect third.texts(css(".turns-left")) == ["13 turns left"]
 }
 
+test "a visit that was saved before each tab had its own still opens" {
+  tab = open_blank_tab()
+  tab.store(:local, "visit", `{"errand":"jam","moves":["wait"],"has_left":false}`)
+  tab.visit("/")
+  expect standing(tab) == ["19 turns left", "The Bad Jam", "Trust 5 needs 7 to agree"]
+}
+
+test "a tab whose own save is damaged takes up the visit that was played last" {
+  tab = open_game()
+  say(tab, "you me")
+  tab.store(:session, "own-visit", "not JSON")
+  tab.reload()
+  expect standing(tab) == ["13 turns left", "A Cup of Sugar", "Trust 5 needs 6 to agree"]
+}
+
 test "a damaged save starts the first errand" {
   tab = open_blank_tab()
   tab.store(:local, "visit", `{"errand": "jam", "moves": [{"walk": {"x": -5, "y": 0}}]}`)
@@ -78,6 +80,16 @@ test "the game goes on when nothing can be saved" {
   tab.set_storage_full(true)
   say(tab, "you me")
   expect tab.texts(css(".done .task")) == ["Say hello"]
+}
+
+test "a browser that can't save says so at the first move, and not before" {
+  notice = "Your changes couldn't be saved on this device."
+  tab = open_blank_tab()
+  tab.set_storage_full(true)
+  tab.visit("/")
+  expect not tab.has_text(css("body"), notice)
+  tab.click("Wait")
+  expect tab.has_text(css("body"), notice)
 }
 
 // The words of the phrases that the phrasebook ticks.
