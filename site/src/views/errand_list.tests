@@ -1,5 +1,5 @@
-import test_tabs { css, role, wait }
-import ../playing { borrow_sugar, choose_errand, open_game, say }
+import test_tabs { BrowserTab, css, role, wait }
+import ../playing { borrow_sugar, choose_errand, open_game, say, standing }
 
 with test_tabs
 
@@ -40,4 +40,31 @@ test "a space that's pressed over the list keeps the visit in progress" {
   tab.press("space")
   expect tab.texts(css(".briefing h2")) == ["The Bad Jam"]
   expect tab.texts(css(".turns-left")) == ["19 turns left"]
+}
+
+fn open_after_two_remarks() -> BrowserTab {
+  tab = open_game()
+  say(tab, "you me")
+  say(tab, "you gift")
+  tab
+}
+
+test "the card of the visit that's under way just closes the list" {
+  tab = open_after_two_remarks()
+  choose_errand(tab, "A Cup of Sugar")
+  expect tab.count(css("dialog")) == 0
+  expect standing(tab) == ["12 turns left", "A Cup of Sugar", "Trust 6 needs 6 to agree"]
+}
+
+test "another card ends the visit with its transcripts, which lead on to that errand" {
+  tab = open_after_two_remarks()
+  choose_errand(tab, "The Bad Jam")
+  expect tab.texts(css("dialog h2")) == ["You take your leave"]
+  expect tab.count(css(".line.guest")) == 2 and tab.count(css(".line.host")) == 2
+  expect tab.texts(css("dialog .primary")) == ["Next: The Bad Jam"]
+  tab.click("Next: The Bad Jam")
+  expect standing(tab) == ["20 turns left", "The Bad Jam", "Trust 5 needs 7 to agree"]
+  choose_errand(tab, "A Social Call")
+  expect tab.count(css("dialog")) == 0
+  expect standing(tab) == ["30 turns left", "A Social Call", "Trust 7"]
 }
