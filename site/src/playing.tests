@@ -2,8 +2,8 @@
 import test_tabs { BrowserTab, TestColor, css, open_tab, role, wait }
 
 // The canvas is painted in every frame, so a low frame rate keeps the tests quick.
-pub fn open_game() -> BrowserTab {
-  tab = open_tab("/")
+pub fn open_game(browser: Str = "tab") -> BrowserTab {
+  tab = open_tab("/", browser: browser)
   tab.set_frame_rate(2)
   tab
 }

@@ -2,6 +2,10 @@
 import test_tabs { BrowserTab, css, wait }
 import ./game { Sheet }
 import ./playing { borrow_sugar, choose_errand, open_game, say }
+import ./reading { expect_page_to_tell, expect_transcripts }
+import ./rules/errands { Errand }
+import ./rules/model { Game }
+import ./rules/scents { Mix }
 
 with test_tabs
 
@@ -74,5 +78,59 @@ test "on any screen, a sheet has a third of the height to be read in, and its bu
     if sheet == :transcripts { borrow_sugar(tab) } else { tab.click(button_for(sheet)) }
     expect_room_to_read(tab)
     tab.press("escape")
+  }
+}
+
+// How far a visit has got as the list of errands is opened.
+table Stage    | keys: Str | is_under_way: Bool {
+  unbegun      | ""        | false
+  drifting     | "12u"     | true
+  sniffed      | "12u"     | true
+  resumed      | "12u"     | true
+  about_to_end | "124u"    | false
+  left         | "12u"     | false
+}
+
+// Opens a tab in a browser of its own, and takes A Cup of Sugar to that stage.
+fn visit_at(stage: Stage, browser: Str) -> (BrowserTab, Game) {
+  tab = open_game(browser: browser)
+  var played = Game(:sugar)
+  for key in stage.keys.chars { tab.press("{key}") }
+  if stage != :unbegun {
+    expect played.play(:say(Mix { you: true, me: true, danger: stage == :about_to_end }))
+  }
+
+  match stage {
+    :sniffed => wait(1.5s)
+    :resumed => tab.reload()
+    :left => {
+      tab.click("Say goodbye")
+      tab.press("escape")
+    }
+    else => {}
+  }
+
+  (tab, played)
+}
+
+test "no card drops a visit that's under way without its transcripts" {
+  set_time_limit(240s)
+  for stage in Stage.all {
+    for errand in [Errand.sugar, Errand.all[1 + Int(stage)]] {
+      (tab, played) = visit_at(stage, "{stage.name} {errand.name}")
+      choose_errand(tab, errand.title)
+      if stage.is_under_way and errand != :sugar {
+        expect_transcripts(tab, Game { ..played, has_left: true })
+        expect tab.texts(css("dialog .primary")) == ["Next: {errand.title}"]
+        tab.click(css("dialog .primary"))
+      }
+
+      wait(4s)
+      now = if stage.is_under_way and errand == :sugar { played } else { Game(errand) }
+      expect tab.count(css("dialog")) == 0
+      expect tab.texts(css(".briefing h2")) == [Text(errand.title)]
+      expect_page_to_tell(tab, now, now)
+      tab.close()
+    }
   }
 }
