@@ -16,11 +16,9 @@ Chromium. Running it or its tests needs Node 22.15 or later, and the tests need 
 
 SPEC.md doesn't settle these.
 
-1. **Should a visit that's abandoned end with its transcripts?** Picking an errand, even the current
-   one, drops the visit after one line of warning. It could ask first, or show the transcripts.
-2. **Should the keys reach every spot on the rug?** A click walks any distance up to a stride, in
+1. **Should the keys reach every spot on the rug?** A click walks any distance up to a stride, in
    any direction. The keys only take whole strides, in four. Every seal can be earned with them.
-3. **Should the sniff stay a secret until it's shown?** For the 1.4 seconds that the air drifts, the
+2. **Should the sniff stay a secret until it's shown?** For the 1.4 seconds that the air drifts, the
    phrasebook's ticks and the errands' seals are already up to date, and the controls dim if the
    visit is about to end. The move can't be taken back by then. They could wait for the sniff.
 
@@ -29,7 +27,7 @@ SPEC.md doesn't settle these.
 Each errand has a few points to get across, in order, before the candle goes out. On a turn you
 uncork up to three bottles, wait, walk on the rug, or open or shut a window. Then the air drifts,
 and Osmund sniffs it and answers in scents of its own. Every visit that's played out, or that you
-end by saying goodbye, closes with your transcript beside Osmund's.
+end by saying goodbye or picking another errand, closes with your transcript beside Osmund's.
 
 There are six errands, with three seals each, and a social call with no aim at all. The phrasebook
 lists what every mixture means, and "How to play" lists the keys. The browser keeps your seals and
@@ -96,6 +94,7 @@ These are **only tested**:
   canvas's pixels, and cover the keys, the pointer and small screens.
 - That Osmund's trunk is inside a scent's thin line just when it smelled that scent. Elsewhere the
   line is an estimate.
+- What an errand's card does, at each stage of a visit.
 - That every dialog opens with no button under the keys, and has room to be read on a low screen.
 
 No test listens to the sound.
@@ -114,6 +113,10 @@ that gives the figure. They repeat the rules on purpose, so don't merge them wit
   next. At full trust, a kind phrase is used up for nothing.
 - The transcripts come up two seconds after the last sniff, or once you've closed any dialog that's
   open then. After a reload they wait behind their button.
+- A visit that's under way, which is one that has a turn and hasn't ended, is never dropped for
+  another errand without its transcripts. Its own card just closes the list of errands. Another card
+  says goodbye, and the transcripts lead on to that errand, unless you close them or reload. At other
+  times a card begins its errand at once.
 - Nothing can be unsaid, so there's no undo. A move that's made while the air is still drifting
   skips the rest of that animation.
 - When several clouds add up to a stray scent, the transcript blames the strongest.

@@ -40,7 +40,7 @@ view Page() {
       <aside>
         <Briefing/>
         <Gauges/>
-        <button class="ghost" disabled={not game.can_leave} on.click={game.leave()}>
+        <button class="ghost" disabled={not game.is_under_way} on.click={game.leave()}>
           <Icon name={icons.door_open}/>
           "Say goodbye"
         </button>

@@ -40,6 +40,11 @@ pub var hand = Mix {}
 pub type Sheet = transcripts | errands | phrasebook | help
 pub var sheet: Sheet? = none
 
+// The errand that the guest has just left the visit for. It's forgotten as the transcripts close.
+pub var picked: Errand? = none
+
+tested claim if @picked is not none { @sheet == :transcripts and @visit.ending() == :walked_out }
+
 // A visit that has been resumed shows its last turn as over.
 var turn_began = Clock.monotonic() - 1m
 
@@ -92,23 +97,35 @@ action tell_after_drift() {
   @sheet = :transcripts
 }
 
-pub live can_leave = not @visit.turns.is_empty() and @visit.ending() is none
+pub live is_under_way = not @visit.turns.is_empty() and @visit.ending() is none
 
 pub fn leave() {
-  if not @can_leave { return }
+  if not @is_under_way { return }
   @visit.leave()
   save()
   @told = @visit
   open_sheet(:transcripts)
 }
 
-pub fn begin(errand: Errand) {
+// This is the only way to another visit, and one that's under way gets its transcripts first.
+pub fn choose(errand: Errand) {
+  if not @is_under_way {
+    begin(errand)
+  } else if errand == @visit.errand {
+    close_sheet()
+  } else {
+    leave()
+    @picked = errand
+  }
+}
+
+fn begin(errand: Errand) {
   tell_after_drift.stop()
   @visit = Visit(errand)
   save()
   @told = @visit
   @hand = Mix {}
-  @sheet = none
+  close_sheet()
 }
 
 fn save() {
@@ -126,4 +143,7 @@ pub fn open_sheet(sheet: Sheet) {
   @sheet = sheet
 }
 
-pub fn close_sheet() { @sheet = none }
+pub fn close_sheet() {
+  @sheet = none
+  @picked = none
+}

@@ -1,5 +1,5 @@
 import test_tabs { BrowserTab, css, open_blank_tab }
-import ./playing { borrow_sugar, choose_errand, open_game, say, standing, take_turn }
+import ./playing { borrow_sugar, choose_errand, open_game, say, standing, switch_errand, take_turn }
 
 with test_tabs
 
@@ -30,7 +30,7 @@ test "a reload keeps each tab's own visit, and a new tab takes up the one that w
   first = open_game()
   say(first, "you me")
   second = open_game()
-  choose_errand(second, "The Bad Jam")
+  switch_errand(second, "The Bad Jam")
   take_turn(second, "Wait")
   second.reload()
   first.reload()
@@ -103,10 +103,10 @@ fn ticked_phrases(tab: BrowserTab) -> List<Text> {
 test "the phrasebook keeps its ticks through another errand and a reload" {
   tab = open_game()
   say(tab, "you me")
-  choose_errand(tab, "The Trampled Mushrooms")
+  switch_errand(tab, "The Trampled Mushrooms")
   say(tab, "me danger not")
   tab.reload()
-  choose_errand(tab, "The Bad Jam")
+  switch_errand(tab, "The Bad Jam")
   expect ticked_phrases(tab) == ["“We are friends.”", "“I am dangerous.”"]
 }
 

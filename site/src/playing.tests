@@ -40,6 +40,12 @@ pub fn choose_errand(tab: BrowserTab, title: Str) {
   tab.click(css(".errand", showing: title))
 }
 
+// Leaves a visit that's under way for another errand, and goes on past its transcripts.
+pub fn switch_errand(tab: BrowserTab, title: Str) {
+  choose_errand(tab, title)
+  tab.click(css("dialog .primary", text: "Next: {title}"))
+}
+
 // The turns that are left, the errand and the trust.
 pub fn standing(tab: BrowserTab) -> List<Text> {
   tab.texts(css(".turns-left, .briefing h2, .standing"))

@@ -18,8 +18,8 @@ table button_for(sheet: Sheet) -> Str {
 
 test "a sheet opens with nothing ready to be pressed, so a stray key loses no visit" {
   set_time_limit(120s)
-  tab = open_game()
   for sheet in Sheet.all {
+    tab = open_game(browser: sheet.name)
     choose_errand(tab, "The Bad Jam")
     say(tab, "gift danger")
     tab.press_in(button_for(sheet), "enter")
@@ -30,7 +30,7 @@ test "a sheet opens with nothing ready to be pressed, so a stray key loses no vi
       expect tab.count(css("dialog")) == 1
     }
 
-    tab.press("escape")
+    tab.close()
   }
 }
 

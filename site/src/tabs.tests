@@ -2,14 +2,14 @@
 // nothing but a step in that tab can change it.
 import random
 import test_tabs { BrowserTab, css, wait }
-import ./playing { choose_errand, open_game }
+import ./playing { choose_errand, open_game, switch_errand }
 import ./reading { expect_page_to_tell }
 import ./rules/errands { Errand }
 import ./rules/model { Game }
 
 with test_tabs
 
-type Step = open | close | reload | move | leave | begin
+type Step = open | close | reload | move | leave | pick
 
 data Player { tab: BrowserTab, game: Game }
 
@@ -20,7 +20,7 @@ fn expect_own_visit(player: Player) {
   expect_page_to_tell(player.tab, player.game, player.game)
 }
 
-// Returns false if there was nothing to play.
+// Returns false if nothing was played.
 fn Player.play(edit self, step: Step, edit dice: random.Rng) -> Bool {
   is_under_way = not @game.lines.is_empty() and @game.ending() is none
   match step {
@@ -33,9 +33,16 @@ fn Player.play(edit self, step: Step, edit dice: random.Rng) -> Bool {
       @tab.press("escape")
       @game.has_left = true
     }
-    :begin if not is_under_way => {
-      @game = Game(Errand.all[dice.below(Errand.all.size)])
-      choose_errand(@tab, @game.errand.title)
+    :pick => {
+      errand = if dice.below(3) == 0 { @game.errand } else { Errand.all[dice.below(7)] }
+      if is_under_way and errand != @game.errand {
+        switch_errand(@tab, errand.title)
+      } else {
+        choose_errand(@tab, errand.title)
+        if is_under_way { return false }
+      }
+
+      @game = Game(errand)
     }
     else => return false
   }
@@ -44,7 +51,7 @@ fn Player.play(edit self, step: Step, edit dice: random.Rng) -> Bool {
 }
 
 const likely_steps: List<Step> = [
-  :open, :open, :close, :reload, :reload, :reload, :move, :move, :move, :leave, :begin, :begin,
+  :open, :open, :close, :reload, :reload, :reload, :move, :move, :move, :leave, :pick, :pick,
 ]
 
 // A step takes a while in Chromium, so the seed is fixed.

@@ -9,8 +9,10 @@ pub view ErrandList() {
   <dialog.Dialog class="folio" aria-label="Errands" on.close={game.close_sheet()}>
     <header>
       <h2 tabindex="-1" autofocus>"Reasons to call on Osmund"</h2>
-      if game.can_leave {
-        <p class="muted">"Choosing one abandons the visit that you're on."</p>
+      if game.is_under_way {
+        <p class="muted">
+          "Choose {game.visit.errand.title} to carry on with your visit. Choosing another says goodbye, and shows the transcripts first."
+        </p>
       }
     </header>
     <div class="errands">
@@ -24,7 +26,7 @@ view ErrandCard(errand: Errand) {
   <button
     class="plain errand errand-{errand.name}"
     aria-current={errand == game.visit.errand}
-    on.click={game.begin(errand)}
+    on.click={game.choose(errand)}
   >
     <b>{errand.title}</b>
     <span class="opening">{story(errand).opening}</span>

@@ -1,5 +1,6 @@
 import test_tabs { BrowserTab, css, role, wait }
-import ../playing { borrow_sugar, choose_errand, open_game, say, standing }
+import ../playing { borrow_sugar, choose_errand, open_game, say, standing, switch_errand }
+import ../rules/errands { Errand }
 
 with test_tabs
 
@@ -16,7 +17,7 @@ test "choosing an errand while the air drifts starts it cleanly, with empty hand
   tab = open_game()
   tab.click(role(:button, "not"))
   tab.click("Wait")
-  choose_errand(tab, "The Lost Bottle")
+  switch_errand(tab, "The Lost Bottle")
   wait(2s)
   expect tab.texts(css(".turns-left")) == ["18 turns left"]
   expect tab.is_disabled(role(:button, "not")) and tab.is_disabled("Uncork")
@@ -62,9 +63,67 @@ test "another card ends the visit with its transcripts, which lead on to that er
   expect tab.texts(css("dialog h2")) == ["You take your leave"]
   expect tab.count(css(".line.guest")) == 2 and tab.count(css(".line.host")) == 2
   expect tab.texts(css("dialog .primary")) == ["Next: The Bad Jam"]
-  tab.click("Next: The Bad Jam")
+  tab.click(css("dialog .primary"))
   expect standing(tab) == ["20 turns left", "The Bad Jam", "Trust 5 needs 7 to agree"]
   choose_errand(tab, "A Social Call")
   expect tab.count(css("dialog")) == 0
   expect standing(tab) == ["30 turns left", "A Social Call", "Trust 7"]
+}
+
+test "the errand that was picked is forgotten if the transcripts are closed or reloaded" {
+  set_time_limit(120s)
+  for way_out in ["escape", "Look at the room", "reload"] {
+    tab = open_game(browser: way_out)
+    tab.click("Wait")
+    choose_errand(tab, "The Bad Jam")
+    match way_out {
+      "escape" => tab.press(way_out)
+      "reload" => tab.reload()
+      else => tab.click(way_out)
+    }
+
+    wait(4s)
+    expect tab.count(css("dialog")) == 0
+    expect tab.texts(css(".tray button")) == ["Read the transcripts", "Try again"]
+    tab.click("Read the transcripts")
+    expect tab.texts(css("dialog h2, dialog .primary")) == ["You take your leave", "Try again"]
+    tab.close()
+  }
+}
+
+test "the list warns what a card will do, but only while a visit is under way" {
+  tab = open_game()
+  var warnings = List<Text>()
+  for button in ["Wait", "Say goodbye", "Read the transcripts"] {
+    tab.click("Errands")
+    warnings.push(tab.texts(css("dialog header p")).join(" "))
+    tab.press("escape")
+    tab.click(button)
+    tab.press("escape")
+  }
+
+  expect warnings == [
+    "",
+    "Choose A Cup of Sugar to carry on with your visit. Choosing another says goodbye, and shows the transcripts first.",
+    "",
+  ]
+}
+
+test "pressing a card twice doesn't skip the transcripts" {
+  set_time_limit(120s)
+  tab = open_game()
+  for errand in Errand.all.reversed() {
+    card = css(".errand", showing: errand.title)
+    tab.click("Wait")
+    tab.click("Errands")
+    if errand == :jam {
+      tab.press_in(card, "enter")
+      tab.press("enter")
+    } else {
+      tab.double_click(card)
+    }
+
+    expect tab.texts(css("dialog h2")) == ["You take your leave"]
+    tab.click(css("dialog .primary", text: "Next: {errand.title}"))
+  }
 }

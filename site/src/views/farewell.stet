@@ -84,12 +84,12 @@ view CopyButton(text: Text) {
 
 // The buttons that lead on from a visit that has ended.
 pub view Onward() {
-  live next = if game.visit.ending() == :agreed { game.visit.errand.next() } else { none }
+  live next = if game.visit.ending() == :agreed { game.visit.errand.next() } else { game.picked }
 
-  <button class.primary={@next is none} on.click={game.begin(game.visit.errand)}>
+  <button class.primary={@next is none} on.click={game.choose(game.visit.errand)}>
     "Try again"
   </button>
   if @next is some(errand) {
-    <button class="primary" on.click={game.begin(errand)}>"Next: {errand.title}"</button>
+    <button class="primary" on.click={game.choose(errand)}>"Next: {errand.title}"</button>
   }
 }
