@@ -1,5 +1,5 @@
 import test_tabs { css, role, wait }
-import ../playing { open_game, say, take_turn }
+import ../playing { choose_errand, open_game, say, take_turn }
 
 with test_tabs
 
@@ -44,4 +44,27 @@ test "a move that interrupts the drift still counts, and so does the one that it
   take_turn(tab, "Wait")
   expect tab.texts(css(".smelled")) == ["Osmund smelled “It's me.” me"]
   expect tab.texts(css(".slips li")) == ["me lingered from turn 1"]
+}
+
+test "a scent that's still on its way hadn't got there, though an older cloud of it has" {
+  tab = open_game()
+  choose_errand(tab, "Yesterday's Apology")
+  take_turn(tab, "Open right window")
+  say(tab, "you gift")
+  expect tab.texts(css(".slips li")) == ["not lingered from yesterday"]
+  say(tab, "gift danger not")
+  expect tab.texts(css(".smelled")) == ["Osmund smelled “The gift is poison.” gift danger"]
+  expect tab.texts(css(".levels > .scent-denial")) == ["not 17"]
+  expect tab.texts(css(".slips li")) == ["not hadn't got there"]
+}
+
+test "a scent that gets there, but too weakly to count, arrived too faint" {
+  tab = open_game()
+  choose_errand(tab, "A Social Call")
+  take_turn(tab, "Open left window")
+  take_turn(tab, "Open right window")
+  say(tab, "you")
+  expect tab.texts(css(".smelled")) == ["Osmund smelled nothing."]
+  expect tab.texts(css(".levels > .scent-you")) == ["you 13"]
+  expect tab.texts(css(".slips li")) == ["you arrived too faint"]
 }
