@@ -1,8 +1,11 @@
+import random
 import ./rules/errands { Errand }
+import ./rules/model { Game, spell }
 import ./rules/room { Spot }
 import ./rules/scripts { played }
 import ./rules/turn { Move }
-import ./rules/visit { replay }
+import ./rules/visit { Visit, replay }
+import ./rules/whole_visits { some_move }
 
 fn last_slips(errand: Errand, script: Str) -> List<Text> {
   turn = played(errand, script).turns.last() else panic("a script has a move")
@@ -28,6 +31,46 @@ test "a remark has slips just when it's garbled" (errand: Errand, moves: List<Mo
     has_slips = not slips(turn).is_empty()
     expect has_slips
       == (if turn.move is :say(_) { turn.is_garbled() } else { turn.heard() != :silence })
+  }
+}
+
+// Plays a visit at random, compares each turn's notes with the plain model's, and returns them all.
+fn compared_notes(errand: Errand, seed: u32) -> List<Text> {
+  var visit = Visit(errand), game = Game(errand), dice = random.new(seed), all = List<Text>()
+  while game.ending() is none {
+    move = some_move(game, edit dice)
+    if not (game.play(move) and visit.play(move)) { continue }
+    turn = visit.turns[game.lines.size - 1]
+    notes = slips(turn).map(slip => "{spell(slip.scents)} {slip.reason}")
+    expect notes == game.lines[turn.number - 1].notes()
+    all += notes
+  }
+
+  all
+}
+
+test "the notes give the plain model's reasons, on visits that have every kind" {
+  notes = Errand.all.flat_map(
+    errand => List.filled_by(100, seed => compared_notes(errand, u32(seed)).join("; "))
+  )
+  for reason in ["got there", "too faint", "from yesterday", "lingered from turn", "own answer"] {
+    expect notes.count(note => note.contains(reason)) >= 10
+  }
+}
+
+// This asks what difference the remark made, and doesn't look at any cloud.
+test "a missed scent hadn't got there just when waiting would have left as much at the nose" (
+  errand: Errand,
+  moves: List<Move>,
+) {
+  for turn in replay(errand, moves).turns {
+    unsaid = Turn.play(turn.number, turn.before, :wait, errand.agenda())
+    for slip in slips(turn) {
+      for scent in slip.scents.scents().filter(scent => not turn.smelled.has(scent)) {
+        added = level(turn.air, scent, turn.nose()) - level(unsaid.air, scent, turn.nose())
+        expect slip.reason == if added == 0 { "hadn't got there" } else { "arrived too faint" }
+      }
+    }
   }
 }
 

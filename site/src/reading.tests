@@ -48,7 +48,7 @@ fn expect_captions(tab: BrowserTab, game: Game, is_drifting: Bool) {
   }
 
   expect tab.texts(css(".caption")) == captions
-  expect tab.texts(css(".captions .slips li")) == if is_drifting { [] } else { slips(line) }
+  expect tab.texts(css(".captions .slips li")) == if is_drifting { [] } else { line.notes() }
   expect tab.count(css(".caption.garbled"))
     == if is_garbled(line) and not is_drifting { 1 } else { 0 }
 }
@@ -90,7 +90,7 @@ fn host_line(line: Line) -> Text {
   var parts: List<Text> = [
     if line.smelled == "" { "I smelled nothing." } else { "Osmund smelled {saying(line.smelled)}" },
   ]
-  parts += slips(line)
+  parts += line.notes()
   if line.answer != "" { parts.push("I answered “{look_up(line.answer).words}”") }
   if line.mood == "convinced" { parts.push("Point taken.") }
   if line.trust_change != 0 { parts.push("Trust {signed(line.trust_change)}.") }
@@ -114,26 +114,6 @@ fn copied_text(game: Game) -> Text {
   }
 
   "Still Hanging in the Air: {game.errand.title}\n\nMy transcript\n{guest}\nOsmund's transcript\n{host}"
-}
-
-// The scents that went astray, grouped by their reasons.
-fn slips(line: Line) -> List<Text> {
-  var scents_by_reason = Map<Text, Text>()
-  for i, scent in scent_words {
-    level = line.levels[i]
-    if line.meant.contains(scent) == (level >= 20) { continue }
-    reason: Text = if level >= 20 {
-      line.origins[i]
-    } else if level > 0 {
-      "arrived too faint"
-    } else {
-      "hadn't got there"
-    }
-
-    scents_by_reason.get_or_insert(reason, "") += "{scent} "
-  }
-
-  scents_by_reason.map((reason, scents) => scents + reason)
 }
 
 fn is_garbled(line: Line) -> Bool { line.meant != "" and line.meant != line.smelled }

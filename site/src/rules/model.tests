@@ -58,16 +58,27 @@ pub data Puff {
 }
 
 // One turn, as a player should be told it. `meant` is empty unless bottles were uncorked, and
-// `origins` says for each scent where the most of it at the nose came from.
+// `reasons` says for each scent why it was smelled, or why it wasn't.
 pub data Line {
   deed: Text,
   meant: Text,
   levels: List<Int>,
-  origins: List<Text>,
+  reasons: List<Text>,
   smelled: Text,
   mood: Text,
   trust_change: Int,
   answer: Text,
+}
+
+// The scents that went astray, grouped by their reasons.
+pub fn Line.notes(self) -> List<Text> {
+  var scents_by_reason = Map<Text, Text>()
+  for i, scent in scent_words {
+    if @meant.contains(scent) == @smelled.contains(scent) { continue }
+    scents_by_reason.get_or_insert(@reasons[i], "") += "{scent} "
+  }
+
+  scents_by_reason.map((reason, scents) => scents + reason)
 }
 
 pub data Game {
@@ -145,8 +156,10 @@ pub fn Game.play(edit self, move: Move) -> Bool {
 
   @drift()
   levels = @sniff()
-  origins = scent_words.map(scent => @origin(scent))
   smelled = words_where(levels.map(level => level >= 20))
+  reasons = scent_words.map(
+    scent => if smelled.contains(scent) { @origin(scent) } else { @shortfall(scent) }
+  )
   old_trust = @trust
   (mood, answer) = @react(smelled)
   @let_out(answer, true, @nose(), @guest)
@@ -154,7 +167,7 @@ pub fn Game.play(edit self, move: Move) -> Bool {
     deed,
     meant,
     levels,
-    origins,
+    reasons,
     smelled,
     mood,
     trust_change: @trust - old_trust,
@@ -224,6 +237,15 @@ fn Game.whiff(self, puff: Puff) -> Int {
 
 fn Game.sniff(self) -> List<Int> {
   scent_words.map(scent => @air.filter(puff => puff.scent == scent).sum(puff => @whiff(puff)))
+}
+
+fn Game.shortfall(self, scent: Str) -> Text {
+  for puff in @air {
+    is_just_uncorked = puff.scent == scent and not puff.is_hosts and puff.turn == @lines.size + 1
+    if is_just_uncorked and @whiff(puff) > 0 { return "arrived too faint" }
+  }
+
+  "hadn't got there"
 }
 
 // Of two clouds that are equally strong, the older is blamed.

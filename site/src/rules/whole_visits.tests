@@ -14,7 +14,7 @@ import ./turn { Move }
 import ./visit { Visit }
 
 // It leans toward the next point and toward waiting, or few visits would get far.
-fn some_move(game: Game, edit dice: random.Rng) -> Move {
+pub fn some_move(game: Game, edit dice: random.Rng) -> Move {
   match dice.below(10) {
     0..=2 => :say(mix_named(game.next_point()?.0 else "you me"))
     3..=4 => :say(Phrase.all[dice.below(32)].mix())
