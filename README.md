@@ -85,6 +85,8 @@ These are **only tested**:
   Osmund stands, and each errand's points, limits and opening air. Random visits are compared, move
   by move, with a plain second version of the game in rules/model.tests. A known solution earns all
   three seals in each errand.
+- The reason that a note gives for each slip. It's compared with the second version's on 700 random
+  visits.
 - Saving: that the page records each turn, that a visit comes back the same, and that the seals and
   the phrasebook last through other errands, reloads and a second tab. Up to three tabs open, play,
   reload and close at random, and each has to keep its own visit.
@@ -119,6 +121,9 @@ that gives the figure. They repeat the rules on purpose, so don't merge them wit
   times a card begins its errand at once.
 - Nothing can be unsaid, so there's no undo. A move that's made while the air is still drifting
   skips the rest of that animation.
+- A scent that you've just uncorked, and that Osmund didn't smell, "hadn't got there" if that
+  remark's cloud gives nothing at its nose, whatever older clouds give. Otherwise it "arrived too
+  faint".
 - When several clouds add up to a stray scent, the transcript blames the strongest.
 - Each tab keeps its own visit through a reload, even one that it hasn't moved in, so long as the
   browser can save. A new tab takes up whichever was played last. A move, a goodbye or beginning an

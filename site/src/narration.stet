@@ -1,5 +1,5 @@
 // Puts a turn into words, for the captions and for the transcripts.
-import ./rules/air { level, sources }
+import ./rules/air { Source, sources }
 import ./rules/host { Feeling }
 import ./rules/language { Phrase }
 import ./rules/scents { Mix, Scent }
@@ -54,8 +54,11 @@ pub fn slips(turn: Turn) -> List<Slip> {
   scents_by_reason.map((reason, scents) => Slip { reason, scents: Mix.of(scents) })
 }
 
+// This is about the new remark's cloud alone, whatever older ones give.
 fn shortfall(turn: Turn, scent: Scent) -> Text {
-  if level(turn.air, scent, turn.nose()) == 0 { "hadn't got there" } else { "arrived too faint" }
+  remark = Source { speaker: :guest, turn: turn.number }
+  has_arrived = sources(turn.air, scent, turn.nose()).has(remark)
+  if has_arrived { "arrived too faint" } else { "hadn't got there" }
 }
 
 // If several clouds added up to the scent, the strongest takes the blame.

@@ -1,4 +1,5 @@
 import random
+import ./rules/air { level }
 import ./rules/errands { Errand }
 import ./rules/model { Game, spell }
 import ./rules/room { Spot }
@@ -24,6 +25,7 @@ test "a slip says where a stray scent came from" {
 test "a slip says why a scent was missed" {
   expect last_slips(:mushrooms, "me danger not") == ["not hadn't got there"]
   expect last_slips(:sugar, "left window, right window, you") == ["you arrived too faint"]
+  expect last_slips(:social_call, "gift, back, wait, gift") == ["gift hadn't got there"]
 }
 
 test "a remark has slips just when it's garbled" (errand: Errand, moves: List<Move>) {
