@@ -68,3 +68,21 @@ test "a scent that gets there, but too weakly to count, arrived too faint" {
   expect tab.texts(css(".levels > .scent-you")) == ["you 13"]
   expect tab.texts(css(".slips li")) == ["you arrived too faint"]
 }
+
+test "a slow scent arrives late, and only then lingers, in the captions and the transcript" {
+  tab = open_game()
+  say(tab, "you me not")
+  var notes: List<List<Text>> = [tab.texts(css(".slips li"))]
+  for _ in 0..2 {
+    take_turn(tab, "Wait")
+    notes.push(tab.texts(css(".slips li")))
+  }
+
+  expect notes[0] == ["not hadn't got there"]
+  expect notes[1] == ["me lingered from turn 1", "not arrived late from turn 1"]
+  expect notes[2] == ["not lingered from turn 1"]
+  tab.click("Say goodbye")
+  for i, captioned in notes {
+    expect tab.texts(css(".transcripts ol > li:nth-child({i + 1}) .slips li")) == captioned
+  }
+}
