@@ -55,7 +55,9 @@ test "the notes give the plain model's reasons, on visits that have every kind" 
   notes = Errand.all.flat_map(
     errand => List.filled_by(100, seed => compared_notes(errand, u32(seed)).join("; "))
   )
-  for reason in ["got there", "too faint", "from yesterday", "lingered from turn", "own answer"] {
+  for reason in [
+    "got there", "too faint", "yesterday", "lingered from turn", "late", "own answer",
+  ] {
     expect notes.count(note => note.contains(reason)) >= 10
   }
 }

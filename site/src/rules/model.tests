@@ -250,6 +250,11 @@ fn Game.shortfall(self, scent: Str) -> Text {
 
 // Of two clouds that are equally strong, the older is blamed.
 fn Game.origin(self, scent: Str) -> Text {
+  var last_smelled = 0
+  for i, line in @lines {
+    if line.smelled.contains(scent) { last_smelled = i + 1 }
+  }
+
   var origin = "", strongest = 0
   for puff in @air.filter(puff => puff.scent == scent) {
     if @whiff(puff) <= strongest { continue }
@@ -258,6 +263,8 @@ fn Game.origin(self, scent: Str) -> Text {
       "lingered from yesterday"
     } else if puff.is_hosts {
       "came from its own answer on turn {puff.turn}"
+    } else if last_smelled < puff.turn {
+      "arrived late from turn {puff.turn}"
     } else {
       "lingered from turn {puff.turn}"
     }
