@@ -124,7 +124,9 @@ that gives the figure. They repeat the rules on purpose, so don't merge them wit
 - A scent that you've just uncorked, and that Osmund didn't smell, "hadn't got there" if that
   remark's cloud gives nothing at its nose, whatever older clouds give. Otherwise it "arrived too
   faint".
-- When several clouds add up to a stray scent, the transcript blames the strongest.
+- When several clouds add up to a stray scent, the transcript blames the strongest. If that's your
+  remark of turn N, it "arrived late from turn N" when Osmund hasn't smelled that scent on turn N or
+  since. Otherwise it "lingered".
 - Each tab keeps its own visit through a reload, even one that it hasn't moved in, so long as the
   browser can save. A new tab takes up whichever was played last. A move, a goodbye or beginning an
   errand counts as playing, and opening or reloading a tab doesn't. Seals and phrases are shared.

@@ -4,6 +4,7 @@ import ./rules/host { Feeling }
 import ./rules/language { Phrase }
 import ./rules/scents { Mix, Scent }
 import ./rules/turn { Turn }
+import ./rules/visit { Visit }
 
 pub fn quoted(phrase: Phrase) -> Text { "“{phrase.words}”" }
 
@@ -42,12 +43,12 @@ pub fn signed(number: Int) -> Text {
 // round.
 pub data Slip { key reason: Text, scents: Mix }
 
-pub fn slips(turn: Turn) -> List<Slip> {
+pub fn slips(visit: Visit, turn: Turn) -> List<Slip> {
   var scents_by_reason = Map<Text, List<Scent>>()
   for scent in Scent.all {
     was_meant = turn.move is :say(mix) and mix.has(scent)
     if was_meant == turn.smelled.has(scent) { continue }
-    reason = if was_meant { shortfall(turn, scent) } else { stray(turn, scent) }
+    reason = if was_meant { shortfall(turn, scent) } else { stray(visit, turn, scent) }
     scents_by_reason.get_or_insert(reason, []).push(scent)
   }
 
@@ -62,9 +63,12 @@ fn shortfall(turn: Turn, scent: Scent) -> Text {
 }
 
 // If several clouds added up to the scent, the strongest takes the blame.
-fn stray(turn: Turn, scent: Scent) -> Text {
+fn stray(visit: Visit, turn: Turn, scent: Scent) -> Text {
   source = sources(turn.air, scent, turn.nose()).first() else panic("a smell comes from a cloud")
   if source.turn == 0 { return "lingered from yesterday" }
   if source.speaker == :host { return "came from its own answer on turn {source.turn}" }
-  "lingered from turn {source.turn}"
+  has_lingered = visit.turns.any(
+    earlier => source.turn <= earlier.number < turn.number and earlier.smelled.has(scent)
+  )
+  "{if has_lingered { "lingered" } else { "arrived late" }} from turn {source.turn}"
 }

@@ -5,12 +5,13 @@ import ./rules/model { Game, spell }
 import ./rules/room { Spot }
 import ./rules/scripts { played }
 import ./rules/turn { Move }
-import ./rules/visit { Visit, replay }
+import ./rules/visit { replay }
 import ./rules/whole_visits { some_move }
 
 fn last_slips(errand: Errand, script: Str) -> List<Text> {
-  turn = played(errand, script).turns.last() else panic("a script has a move")
-  slips(turn).map(slip => "{slip.scents.spelling()} {slip.reason}")
+  visit = played(errand, script)
+  turn = visit.turns.last() else panic("a script has a move")
+  slips(visit, turn).map(slip => "{slip.scents.spelling()} {slip.reason}")
 }
 
 test "a slip says where a stray scent came from" {
@@ -29,8 +30,9 @@ test "a slip says why a scent was missed" {
 }
 
 test "a remark has slips just when it's garbled" (errand: Errand, moves: List<Move>) {
-  for turn in replay(errand, moves).turns {
-    has_slips = not slips(turn).is_empty()
+  visit = replay(errand, moves)
+  for turn in visit.turns {
+    has_slips = not slips(visit, turn).is_empty()
     expect has_slips
       == (if turn.move is :say(_) { turn.is_garbled() } else { turn.heard() != :silence })
   }
@@ -41,10 +43,13 @@ fn compared_notes(errand: Errand, seed: u32) -> List<Text> {
   var visit = Visit(errand), game = Game(errand), dice = random.new(seed), all = List<Text>()
   while game.ending() is none {
     move = some_move(game, edit dice)
-    if not (game.play(move) and visit.play(move)) { continue }
-    turn = visit.turns[game.lines.size - 1]
-    notes = slips(turn).map(slip => "{spell(slip.scents)} {slip.reason}")
-    expect notes == game.lines[turn.number - 1].notes()
+    expect visit.play(move) == game.play(move)
+  }
+
+  // They're read once the visit is over, as in a transcript, so a later sniff mustn't change one.
+  for i, turn in visit.turns {
+    notes = slips(visit, turn).map(slip => "{spell(slip.scents)} {slip.reason}")
+    expect notes == game.lines[i].notes()
     all += notes
   }
 
@@ -67,9 +72,10 @@ test "a missed scent hadn't got there just when waiting would have left as much 
   errand: Errand,
   moves: List<Move>,
 ) {
-  for turn in replay(errand, moves).turns {
+  visit = replay(errand, moves)
+  for turn in visit.turns {
     unsaid = Turn.play(turn.number, turn.before, :wait, errand.agenda())
-    for slip in slips(turn) {
+    for slip in slips(visit, turn) {
       for scent in slip.scents.scents().filter(scent => not turn.smelled.has(scent)) {
         added = level(turn.air, scent, turn.nose()) - level(unsaid.air, scent, turn.nose())
         expect slip.reason == if added == 0 { "hadn't got there" } else { "arrived too faint" }

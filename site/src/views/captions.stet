@@ -1,6 +1,6 @@
 // The latest turn in words: what the guest meant, what the host smelled, and what it answered.
 import ../game
-import ../narration { deed, mood, signed, slips }
+import ../narration { Slip, deed, mood, signed, slips }
 import ../rules/turn { Turn }
 import ./words { Saying, Slips }
 
@@ -8,7 +8,7 @@ pub view Captions() {
   <div class="captions" role="status">
     if game.visit.turns.last() is some(turn) {
       <Meant turn={turn} key={turn.number}/>
-      if game.told.turns.size == turn.number { <Outcome turn={turn}/> }
+      if game.told.turns.size == turn.number { <Outcome turn={turn} notes={slips(game.visit, turn)}/> }
     } else {
       <p class="caption welcome">
         <span class="quote">"Your neighbor Osmund speaks only in smells."</span>
@@ -30,7 +30,7 @@ view Meant(turn: Turn) {
   </p>
 }
 
-view Outcome(turn: Turn) {
+view Outcome(turn: Turn, notes: List<Slip>) {
   <p class="caption smelled" class.garbled={turn.is_garbled()}>
     <small>"Osmund smelled "</small>
     if turn.smelled.is_empty() {
@@ -49,5 +49,5 @@ view Outcome(turn: Turn) {
       <span class="saying"><Saying mix={turn.reaction.answer.mix()}/></span>
     }
   </p>
-  if not slips(turn).is_empty() { <div class="why"><Slips slips={slips(turn)}/></div> }
+  if not notes.is_empty() { <div class="why"><Slips slips={notes}/></div> }
 }

@@ -2,7 +2,7 @@
 import icons { Icon }
 import widgets/dialog
 import ../game
-import ../narration { deed, signed, slips }
+import ../narration { Slip, deed, signed, slips }
 import ../rules/seals { seals_for }
 import ../rules/turn { Turn }
 import ../rules/visit { Ending, Visit }
@@ -22,7 +22,7 @@ pub view Farewell(visit: Visit, ending: Ending) {
       <div class="titles"><h3>"Your transcript"</h3><h3>"Osmund's transcript"</h3></div>
       <ol>
         for turn in visit.turns key turn.number {
-          <li><GuestLine turn={turn}/><HostLine turn={turn}/></li>
+          <li><GuestLine turn={turn}/><HostLine turn={turn} notes={slips(visit, turn)}/></li>
         }
       </ol>
     </div>
@@ -45,7 +45,7 @@ view GuestLine(turn: Turn) {
   </div>
 }
 
-view HostLine(turn: Turn) {
+view HostLine(turn: Turn, notes: List<Slip>) {
   <div class="line host" class.garbled={turn.is_garbled()}>
     <span class="turn">"{turn.number} "</span>
     if turn.smelled.is_empty() {
@@ -53,7 +53,7 @@ view HostLine(turn: Turn) {
     } else {
       <p class="said"><span class="sr-only">"Osmund smelled "</span><Saying mix={turn.smelled}/></p>
     }
-    if not slips(turn).is_empty() { <Slips slips={slips(turn)}/> }
+    if not notes.is_empty() { <Slips slips={notes}/> }
     if turn.reaction.answer != :silence {
       <p class="reply">
         "I answered " <Quote phrase={turn.reaction.answer}/>
