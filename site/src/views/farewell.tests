@@ -1,5 +1,5 @@
 import test_tabs { css, role, wait }
-import ../playing { borrow_sugar, open_game, say, take_turn }
+import ../playing { borrow_sugar, choose_errand, open_game, say, take_turn }
 
 with test_tabs
 
@@ -115,4 +115,15 @@ test "the transcripts can be read on a phone that's held sideways" {
   tab.resize(568, 270)
   room = tab.bounding_box(css(".transcripts")).height - tab.bounding_box(css(".titles")).height
   expect room >= tab.bounding_box(css(".transcripts ol > li:first-child")).height
+}
+
+test "a stray answer is “its own” in the captions, and “my own” in the transcript" {
+  tab = open_game()
+  choose_errand(tab, "A Social Call")
+  say(tab, "me gift")
+  take_turn(tab, "Wait")
+  expect tab.texts(css(".captions .slips li")).has("not came from its own answer on turn 1")
+  tab.click("Say goodbye")
+  expect tab.texts(css(".host .slips li")).has("not came from my own answer on turn 1")
+  expect not tab.has_text(css("dialog"), "seal") and tab.count(css(".seal")) == 0
 }
