@@ -90,7 +90,7 @@ fn host_line(line: Line) -> Text {
   var parts: List<Text> = [
     if line.smelled == "" { "I smelled nothing." } else { "Osmund smelled {saying(line.smelled)}" },
   ]
-  parts += line.notes()
+  parts += line.notes().map(note => note.replace(" its ", " my "))
   if line.answer != "" { parts.push("I answered “{look_up(line.answer).words}”") }
   if line.mood == "convinced" { parts.push("Point taken.") }
   if line.trust_change != 0 { parts.push("Trust {signed(line.trust_change)}.") }
