@@ -43,12 +43,18 @@ pub fn signed(number: Int) -> Text {
 // round.
 pub data Slip { key reason: Text, scents: Mix }
 
-pub fn slips(visit: Visit, turn: Turn) -> List<Slip> {
+// The captions speak of the host, and its transcript is in its own voice.
+pub table Voice | possessive: Str {
+  narrator      | "its"
+  host          | "my"
+}
+
+pub fn slips(visit: Visit, turn: Turn, voice: Voice) -> List<Slip> {
   var scents_by_reason = Map<Text, List<Scent>>()
   for scent in Scent.all {
     was_meant = turn.move is :say(mix) and mix.has(scent)
     if was_meant == turn.smelled.has(scent) { continue }
-    reason = if was_meant { shortfall(turn, scent) } else { stray(visit, turn, scent) }
+    reason = if was_meant { shortfall(turn, scent) } else { stray(visit, turn, scent, voice) }
     scents_by_reason.get_or_insert(reason, []).push(scent)
   }
 
@@ -63,10 +69,10 @@ fn shortfall(turn: Turn, scent: Scent) -> Text {
 }
 
 // If several clouds added up to the scent, the strongest takes the blame.
-fn stray(visit: Visit, turn: Turn, scent: Scent) -> Text {
+fn stray(visit: Visit, turn: Turn, scent: Scent, voice: Voice) -> Text {
   source = sources(turn.air, scent, turn.nose()).first() else panic("a smell comes from a cloud")
   if source.turn == 0 { return "lingered from yesterday" }
-  if source.speaker == :host { return "came from its own answer on turn {source.turn}" }
+  if source.speaker == :host { return "came from {voice.possessive} own answer on turn {source.turn}" }
   has_lingered = visit.turns.any(
     earlier => source.turn <= earlier.number < turn.number and earlier.smelled.has(scent)
   )

@@ -11,7 +11,7 @@ import ./rules/whole_visits { some_move }
 fn last_slips(errand: Errand, script: Str) -> List<Text> {
   visit = played(errand, script)
   turn = visit.turns.last() else panic("a script has a move")
-  slips(visit, turn).map(slip => "{slip.scents.spelling()} {slip.reason}")
+  slips(visit, turn, :narrator).map(slip => "{slip.scents.spelling()} {slip.reason}")
 }
 
 test "a slip says where a stray scent came from" {
@@ -32,7 +32,7 @@ test "a slip says why a scent was missed" {
 test "a remark has slips just when it's garbled" (errand: Errand, moves: List<Move>) {
   visit = replay(errand, moves)
   for turn in visit.turns {
-    has_slips = not slips(visit, turn).is_empty()
+    has_slips = not slips(visit, turn, :narrator).is_empty()
     expect has_slips
       == (if turn.move is :say(_) { turn.is_garbled() } else { turn.heard() != :silence })
   }
@@ -48,7 +48,7 @@ fn compared_notes(errand: Errand, seed: u32) -> List<Text> {
 
   // They're read once the visit is over, as in a transcript, so a later sniff mustn't change one.
   for i, turn in visit.turns {
-    notes = slips(visit, turn).map(slip => "{spell(slip.scents)} {slip.reason}")
+    notes = slips(visit, turn, :narrator).map(slip => "{spell(slip.scents)} {slip.reason}")
     expect notes == game.lines[i].notes()
     all += notes
   }
@@ -75,7 +75,7 @@ test "a missed scent hadn't got there just when waiting would have left as much 
   visit = replay(errand, moves)
   for turn in visit.turns {
     unsaid = Turn.play(turn.number, turn.before, :wait, errand.agenda())
-    for slip in slips(visit, turn) {
+    for slip in slips(visit, turn, :narrator) {
       for scent in slip.scents.scents().filter(scent => not turn.smelled.has(scent)) {
         added = level(turn.air, scent, turn.nose()) - level(unsaid.air, scent, turn.nose())
         expect slip.reason == if added == 0 { "hadn't got there" } else { "arrived too faint" }

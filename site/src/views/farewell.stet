@@ -22,7 +22,7 @@ pub view Farewell(visit: Visit, ending: Ending) {
       <div class="titles"><h3>"Your transcript"</h3><h3>"Osmund's transcript"</h3></div>
       <ol>
         for turn in visit.turns key turn.number {
-          <li><GuestLine turn={turn}/><HostLine turn={turn} notes={slips(visit, turn)}/></li>
+          <li><GuestLine turn={turn}/><HostLine turn={turn} notes={slips(visit, turn, :host)}/></li>
         }
       </ol>
     </div>
