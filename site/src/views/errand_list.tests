@@ -62,6 +62,7 @@ test "another card ends the visit with its transcripts, which lead on to that er
   choose_errand(tab, "The Bad Jam")
   expect tab.texts(css("dialog h2")) == ["You take your leave"]
   expect tab.count(css(".line.guest")) == 2 and tab.count(css(".line.host")) == 2
+  expect tab.is_visible("No seals this time.")
   expect tab.texts(css("dialog .primary")) == ["Next: The Bad Jam"]
   tab.click(css("dialog .primary"))
   expect standing(tab) == ["20 turns left", "The Bad Jam", "Trust 5 needs 7 to agree"]

@@ -127,3 +127,12 @@ test "a stray answer is “its own” in the captions, and “my own” in the t
   expect tab.texts(css(".host .slips li")).has("not came from my own answer on turn 1")
   expect not tab.has_text(css("dialog"), "seal") and tab.count(css(".seal")) == 0
 }
+
+test "a visit that earned no seal says so, and doesn't seem to say that you agreed" {
+  tab = open_game()
+  choose_errand(tab, "Yesterday's Apology")
+  tab.click("Wait")
+  tab.click("Say goodbye")
+  expect tab.texts(css("dialog .seal")) == []
+  expect tab.is_visible("No seals this time.")
+}
