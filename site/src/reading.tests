@@ -76,14 +76,28 @@ pub fn expect_transcripts(tab: BrowserTab, game: Game) {
       "{length}. {remarks - garbled.size} of {remarks.with_noun("remark")} arrived as you meant."
     },
   ]
-  expect tab.texts(css("dialog .earned")) == game.seals().map(seal => match seal {
-    "agreed" => "Earned: Agreed"
-    "brisk" => "Earned: Within {terms_of(game.errand).par} turns"
-    else => "Earned: With full trust"
-  })
+  expect tab.texts(css("dialog .tally ~ *")).join(" ") == seal_words(game)
+  expect tab.texts(css("dialog .earned")) == game.seals().map(seal => "Earned: {condition(seal, game)}")
 
   tab.click(css(".copy"))
   expect tab.copied() == copied_text(game)
+}
+
+// All that the transcripts say about seals.
+fn seal_words(game: Game) -> Text {
+  if game.errand == :social_call { return "" }
+  if game.seals().is_empty() { return "No seals this time." }
+  ["agreed", "brisk", "cherished"].map(
+    seal => "{if game.seals().has(seal) { "Earned" } else { "Not earned" }}: {condition(seal, game)}"
+  ).join(" ")
+}
+
+fn condition(seal: Str, game: Game) -> Text {
+  match seal {
+    "agreed" => "Agreed"
+    "brisk" => "Within {terms_of(game.errand).par} turns"
+    else => "With full trust"
+  }
 }
 
 fn host_line(line: Line) -> Text {
