@@ -119,6 +119,8 @@ that gives the figure. They repeat the rules on purpose, so don't merge them wit
   another errand without its transcripts. Its own card just closes the list of errands. Another card
   says goodbye, and the transcripts lead on to that errand, unless you close them or reload. At other
   times a card begins its errand at once.
+- If an errand's visit earned no seal, its transcripts say "No seals this time." in place of the
+  three. A social call's say nothing of seals.
 - Nothing can be unsaid, so there's no undo. A move that's made while the air is still drifting
   skips the rest of that animation.
 - A scent that you've just uncorked, and that Osmund didn't smell, "hadn't got there" if that

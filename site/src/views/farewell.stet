@@ -16,7 +16,14 @@ pub view Farewell(visit: Visit, ending: Ending) {
       <h2 tabindex="-1" autofocus>{headline(ending)}</h2>
       <p class="epilogue">{epilogue(visit, ending)}</p>
       <p class="tally">{tally(visit)}</p>
-      if visit.errand != :social_call { <Seals errand={visit.errand} earned={seals_for(visit)}/> }
+      if visit.errand != :social_call {
+        earned = seals_for(visit)
+        if earned.is_empty() {
+          <p class="muted">"No seals this time."</p>
+        } else {
+          <Seals errand={visit.errand} earned={earned}/>
+        }
+      }
     </header>
     <div class="transcripts">
       <div class="titles"><h3>"Your transcript"</h3><h3>"Osmund's transcript"</h3></div>
