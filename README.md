@@ -74,7 +74,8 @@ These are **proved** too:
 
 The proofs are about calls that return, so they don't rule out a panic, and they stop at the edge of
 site/src/rules. Beyond it, the compiler **checks** that only saving a visit and switching the sound
-write to storage. A limit on a type, such as that a spot is inside the room or that a point has an
+write to storage, and that every note goes through the one function that asks whether Sound is on.
+A limit on a type, such as that a spot is inside the room or that a point has an
 answer, is **checked at run time** wherever the compiler can't prove it, and as a save is read.
 
 These are **only tested**:
@@ -97,9 +98,9 @@ These are **only tested**:
 - That Osmund's trunk is inside a scent's thin line just when it smelled that scent. Elsewhere the
   line is an estimate.
 - What an errand's card does, at each stage of a visit.
+- That no note is started while Sound is off. The tests count the notes that are sent to the
+  loudspeaker. None listens to how they sound.
 - That every dialog opens with no button under the keys, and has room to be read on a low screen.
-
-No test listens to the sound.
 
 To change the language or retune the air, change the lexicon or the model too, along with any claim
 that gives the figure. They repeat the rules on purpose, so don't merge them with the code.
@@ -141,6 +142,7 @@ that gives the figure. They repeat the rules on purpose, so don't merge them wit
 | picture/ | The canvas. frame.stet turns a visit into a moment to draw, and the rest draw it. |
 | views/ | The markup, each with its styles and page tests. |
 | game.stet | The page's state, and saving. |
+| sound.stet, loudspeaker.stet | Which notes to play, and the port that plays them. |
 | narration.stet, transcripts.stet, stories.stet | The words. |
 
 The page uses Stet's look, icons, dialogs, shortcuts and data table. The transcripts aren't a data

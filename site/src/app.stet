@@ -1,6 +1,7 @@
 import icons { Icon }
 import ./game
 import ./keys
+import ./loudspeaker { Loudspeaker, WebAudio }
 import ./sound
 import ./views/briefing { Briefing, Gauges }
 import ./views/captions { Captions }
@@ -10,6 +11,8 @@ import ./views/help { Help }
 import ./views/phrasebook { Phrasebook }
 import ./views/room_view { Room }
 import ./views/tray { Tray }
+
+with Loudspeaker = WebAudio {}
 
 view Page() {
   <div class="page dark" on.keydown={keys.press(event)}>
@@ -71,3 +74,6 @@ view OpenSheet(sheet: game.Sheet) {
 // Only saving a visit and switching the sound write to storage, so no other handler can wipe the
 // diary.
 claim never uses Storage.set except [game.save, game.keep_in_tab, sound.toggle]
+
+// Every sound goes through the one function that asks whether Sound is on.
+claim never uses Loudspeaker.play except [sound.tone]

@@ -1,15 +1,12 @@
 // The page's few sounds. Each scent has a note, so every mixture is also a chord.
-import browser
 import storage
+import ./loudspeaker { Loudspeaker, Note }
 import ./rules/scents { Mix, Scent }
 
 live setting = storage.slot("sound", true, shows_notice: false)
 pub live is_on = @setting.value
 
 pub fn toggle() { @setting.set(not @is_on) }
-
-// A browser allows sound only after a click or a key press, so this is made for the first note.
-var audio: AudioContext? = none
 
 // Danger is the one that clashes with the rest, and not is the lowest.
 table pitch(scent: Scent) -> F64 {
@@ -34,21 +31,7 @@ pub fn chord(smelled: Mix) {
   }
 }
 
-// The note ends at `slide` times its first frequency.
 fn tone(frequency: F64, length: F64, volume: F64, delay: F64 = 0.0, slide: F64 = 1.0) {
   if not @is_on { return }
-  if @audio is none and window.supports("AudioContext") { @audio = AudioContext() }
-  context = @audio else return
-  start = context.current_time + delay
-  wave = OscillatorNode(context, type: :sine)
-  wave.frequency.set_value_at_time(frequency, start)
-  wave.frequency.exponential_ramp_to_value_at_time(frequency * slide, start + length)
-  envelope = GainNode(context)
-  envelope.gain.set_value_at_time(0.0, start)
-  envelope.gain.linear_ramp_to_value_at_time(volume, start + 0.01)
-  envelope.gain.exponential_ramp_to_value_at_time(0.0005, start + length)
-  wave.connect(envelope)
-  envelope.connect(context.destination)
-  wave.start(start)
-  wave.stop(start + length)
+  Loudspeaker.play(Note { frequency, length, volume, delay, slide })
 }
