@@ -12,16 +12,6 @@ Chromium. Running it or its tests needs Node 22.15 or later, and the tests need 
     stet prove          # proves the claims
     stet release        # writes the site to site/dist
 
-## Questions for the owner
-
-SPEC.md doesn't settle these.
-
-1. **Should the keys reach every spot on the rug?** A click walks any distance up to a stride, in
-   any direction. The keys only take whole strides, in four. Every seal can be earned with them.
-2. **Should the sniff stay a secret until it's shown?** For the 1.4 seconds that the air drifts, the
-   phrasebook's ticks and the errands' seals are already up to date, and the controls dim if the
-   visit is about to end. The move can't be taken back by then. They could wait for the sniff.
-
 ## How to play
 
 Each errand has a few points to get across, in order, before the candle goes out. On a turn you
@@ -133,6 +123,12 @@ that gives the figure. They repeat the rules on purpose, so don't merge them wit
 - Each tab keeps its own visit through a reload, even one that it hasn't moved in, so long as the
   browser can save. A new tab takes up whichever was played last. A move, a goodbye or beginning an
   errand counts as playing, and opening or reloading a tab doesn't. Seals and phrases are shared.
+- A saved visit is just its moves, which are played again as it opens. That's enough while the air
+  isn't retuned.
+- The keys take whole strides only, though a click can walk to any spot on the rug. Every seal can be
+  earned by keys.
+- The phrasebook's ticks, the errands' seals and the controls don't wait for the drift.
+- Turning Sound off stops any new note, and one that's already ringing dies away.
 
 ## The code
 
