@@ -15,7 +15,10 @@ pub data WebAudio {}
 
 pub WebAudio is Loudspeaker {
   fn play(self, note: Note) {
-    if loudspeaker.audio is none and window.supports("AudioContext") { loudspeaker.audio = AudioContext() }
+    if loudspeaker.audio is none and window.supports("AudioContext") {
+      loudspeaker.audio = AudioContext()
+    }
+
     context = loudspeaker.audio else return
     start = context.current_time + note.delay
     end = start + note.length

@@ -72,7 +72,10 @@ fn shortfall(turn: Turn, scent: Scent) -> Text {
 fn stray(visit: Visit, turn: Turn, scent: Scent, voice: Voice) -> Text {
   source = sources(turn.air, scent, turn.nose()).first() else panic("a smell comes from a cloud")
   if source.turn == 0 { return "lingered from yesterday" }
-  if source.speaker == :host { return "came from {voice.possessive} own answer on turn {source.turn}" }
+  if source.speaker == :host {
+    return "came from {voice.possessive} own answer on turn {source.turn}"
+  }
+
   has_lingered = visit.turns.any(
     earlier => source.turn <= earlier.number < turn.number and earlier.smelled.has(scent)
   )

@@ -77,7 +77,8 @@ pub fn expect_transcripts(tab: BrowserTab, game: Game) {
     },
   ]
   expect tab.texts(css("dialog .tally ~ *")).join(" ") == seal_words(game)
-  expect tab.texts(css("dialog .earned")) == game.seals().map(seal => "Earned: {condition(seal, game)}")
+  expect tab.texts(css("dialog .earned"))
+    == game.seals().map(seal => "Earned: {condition(seal, game)}")
 
   tab.click(css(".copy"))
   expect tab.copied() == copied_text(game)
@@ -87,9 +88,11 @@ pub fn expect_transcripts(tab: BrowserTab, game: Game) {
 fn seal_words(game: Game) -> Text {
   if game.errand == :social_call { return "" }
   if game.seals().is_empty() { return "No seals this time." }
-  ["agreed", "brisk", "cherished"].map(
-    seal => "{if game.seals().has(seal) { "Earned" } else { "Not earned" }}: {condition(seal, game)}"
-  ).join(" ")
+  ["agreed", "brisk", "cherished"]
+    .map(
+      seal => "{if game.seals().has(seal) { "Earned" } else { "Not earned" }}: {condition(seal, game)}"
+    )
+    .join(" ")
 }
 
 fn condition(seal: Str, game: Game) -> Text {

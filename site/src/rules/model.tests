@@ -157,9 +157,12 @@ pub fn Game.play(edit self, move: Move) -> Bool {
   @drift()
   levels = @sniff()
   smelled = words_where(levels.map(level => level >= 20))
-  reasons = scent_words.map(
-    scent => if smelled.contains(scent) { @origin(scent) } else { @shortfall(scent) }
-  )
+  reasons = scent_words.map(scent => if smelled.contains(scent) {
+    @origin(scent)
+  } else {
+    @shortfall(scent)
+  })
+
   old_trust = @trust
   (mood, answer) = @react(smelled)
   @let_out(answer, true, @nose(), @guest)

@@ -8,7 +8,9 @@ pub view Captions() {
   <div class="captions" role="status">
     if game.visit.turns.last() is some(turn) {
       <Meant turn={turn} key={turn.number}/>
-      if game.told.turns.size == turn.number { <Outcome turn={turn} notes={slips(game.visit, turn, :narrator)}/> }
+      if game.told.turns.size == turn.number {
+        <Outcome turn={turn} notes={slips(game.visit, turn, :narrator)}/>
+      }
     } else {
       <p class="caption welcome">
         <span class="quote">"Your neighbor Osmund speaks only in smells."</span>
