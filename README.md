@@ -23,6 +23,32 @@ There are six errands, with three seals each, and a social call with no aim at a
 lists what every mixture means, and "How to play" lists the keys. The browser keeps your seals and
 each tab's visit.
 
+## Going over a visit
+
+- **Looking back.** Each turn in the transcripts has "Look back", which shows the page as it was after
+  that turn. You can step from the opening to the last turn, but can't move. A reload ends it.
+- **Rehearsing.** Wherever you could still have moved, "Rehearse from here" keeps the turns so far and
+  lets you play on in an imagined room. It ends as a visit does, but earns no seals, ticks no phrases
+  and doesn't count as playing. "Stop rehearsing" returns to the real transcripts, and an errand's
+  card or "Try again" begins a real visit at once. Only a rehearsal has these three:
+  - **Take back** undoes the last turn, as far back as the opening.
+  - **The forecast** gives the next sniff and the change in trust, for the bottles in your hand, or
+    for waiting.
+  - **Hint** names the first move of the shortest run of one or two that gets your next point taken,
+    or failing that, ends with more trust. The highest final trust wins. Ties go move by move to
+    Wait, Step back, Step closer, the left window, the right one, and then remarks, with fewer
+    bottles first and then in the tray's order.
+- **The crib.** Once Osmund agrees in a rehearsal, "Try it for real" begins that errand with all the
+  rehearsal's moves as your crib. Follow it or make its next move by hand. Any other move discards it.
+
+A tab keeps its rehearsal or its crib through a reload, and a new tab takes up neither. These always
+have to hold:
+
+- Looking back and rehearsing never change the real visit, its transcripts, your seals or your
+  phrasebook.
+- A rehearsal gives just what the same moves give for real, whatever you took back.
+- The forecast is just what that move then brings, and a hint's run does what it says.
+
 ## The rules that it keeps
 
 These three come from [SPEC.md](SPEC.md), and are **proved** of the code in site/src/rules.
@@ -112,8 +138,8 @@ that gives the figure. They repeat the rules on purpose, so don't merge them wit
   times a card begins its errand at once.
 - If an errand's visit earned no seal, its transcripts say "No seals this time." in place of the
   three. A social call's say nothing of seals.
-- Nothing can be unsaid, so there's no undo. A move that's made while the air is still drifting
-  skips the rest of that animation.
+- Nothing can be unsaid in a real visit, so it has no undo. A move that's made while the air is still
+  drifting skips the rest of that animation.
 - A scent that you've just uncorked, and that Osmund didn't smell, "hadn't got there" if that
   remark's cloud gives nothing at its nose, whatever older clouds give. Otherwise it "arrived too
   faint".
