@@ -15,7 +15,7 @@ import ./views/tray { Tray }
 with Loudspeaker = WebAudio {}
 
 view Page() {
-  <div class="page dark" on.keydown={keys.press(event)}>
+  <div id="top" class="page dark" on.keydown={keys.press(event)}>
     <header>
       <h1>"Still Hanging " <em>"in the Air"</em></h1>
       <SheetButton sheet={:errands} label="Errands"><Icon name={icons.scroll_text}/></SheetButton>

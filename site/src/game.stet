@@ -25,14 +25,23 @@ pub var visit = (@own_bookmark.found else @last_played.value).resume()
 // A visit is this tab's own from the start, though taking it up doesn't count as playing it.
 task take_up_visit { keep_in_tab() }
 
+// The turn that the guest is looking back at, where 0 is the opening.
+pub var recalled: Int? = none
+
+// Only a visit that has ended is looked back at, which is why no move can be made meanwhile.
+tested claim if @recalled is not none { @visit.ending() is not none and @sheet != :transcripts }
+
+// The visit as the room shows it.
+pub live shown = if @recalled is some(turn) { @visit.up_to(turn) } else { @visit }
+
 // The visit as far as the words on the page tell it. It's a turn behind while the air drifts, so
 // that nothing gives away what the host is about to smell.
 pub var told = @visit
 
 // The words are never about another visit, or more than a turn behind.
-tested claim @told.errand == @visit.errand
-  and @visit.turns.starts_with(@told.turns)
-  and @visit.turns.size - @told.turns.size <= 1
+tested claim @told.errand == @shown.errand
+  and @shown.turns.starts_with(@told.turns)
+  and @shown.turns.size - @told.turns.size <= 1
 
 pub var hand = Mix {}
 
@@ -40,10 +49,13 @@ pub var hand = Mix {}
 pub type Sheet = transcripts | errands | phrasebook | help
 pub var sheet: Sheet? = none
 
-// The errand that the guest has just left the visit for. It's forgotten as the transcripts close.
+// The errand that the guest has just left the visit for. It's forgotten as the transcripts close,
+// though not if they only make way for a look back.
 pub var picked: Errand? = none
 
-tested claim if @picked is not none { @sheet == :transcripts and @visit.ending() == :walked_out }
+tested claim if @picked is not none {
+  (@sheet == :transcripts or @recalled is not none) and @visit.ending() == :walked_out
+}
 
 // A visit that has been resumed shows its last turn as over.
 var turn_began = Clock.monotonic() - 1m
@@ -120,12 +132,34 @@ pub fn choose(errand: Errand) {
 }
 
 fn begin(errand: Errand) {
-  tell_after_drift.stop()
   @visit = Visit(errand)
   save()
-  @told = @visit
   @hand = Mix {}
-  close_sheet()
+  @picked = none
+  cut_to(none)
+}
+
+pub fn look_back(turn: Int) { cut_to(turn) }
+
+// `by` is -1 for the turn before, and 1 for the turn after.
+pub fn can_look(by: Int) -> Bool { @recalled is some(turn) and 0 <= turn + by <= @visit.turns.size }
+
+pub fn look(by: Int) {
+  if can_look(by) and @recalled is some(turn) { look_back(turn + by) }
+}
+
+pub fn return_to_transcripts() {
+  cut_to(none)
+  open_sheet(:transcripts)
+}
+
+// Shows the room with no drift and no sheet, as it was after a turn or else as it is now.
+fn cut_to(turn: Int?) {
+  tell_after_drift.stop()
+  @recalled = turn
+  @told = @shown
+  @turn_began = Clock.monotonic() - 1m
+  @sheet = none
 }
 
 fn save() {
@@ -144,6 +178,6 @@ pub fn open_sheet(sheet: Sheet) {
 }
 
 pub fn close_sheet() {
+  if @sheet == :transcripts { @picked = none }
   @sheet = none
-  @picked = none
 }

@@ -11,13 +11,14 @@ pub type Shortcut =
   | step(Int, Int)
   | window(Casement)
   | open(game.Sheet)
+  | look(Int)
 
 fn command(id: Shortcut, label: Str, keys: shortcuts.Keys) -> shortcuts.Command<Shortcut> {
   shortcuts.Command { id, label, keys }
 }
 
 // The plain up and down arrows are left to scroll the page.
-pub live commands = [
+pub live commands: List<shortcuts.Command<Shortcut>> = [
   command(:bottle(:you), "The bottle of you", "1"),
   command(:bottle(:me), "The bottle of me", "2"),
   command(:bottle(:gift), "The bottle of gift", "3"),
@@ -34,12 +35,20 @@ pub live commands = [
   command(:open(:phrasebook), "Phrasebook", "p"),
 ]
 
+// While the guest is looking back, these take the arrows over.
+pub live looking_commands: List<shortcuts.Command<Shortcut>> = [
+  command(:look(-1), "Earlier", "left"),
+  command(:look(1), "Later", "right"),
+]
+
+live available = if game.recalled is none { @commands } else { @looking_commands + @commands }
+
 var listener = shortcuts.Listener()
 
 // A key that's held down mustn't burn the whole candle.
 pub fn press(key: KeyEvent) {
   if key.repeat or game.sheet is not none { return }
-  shortcut = @listener.press(key, @commands) else return
+  shortcut = @listener.press(key, @available) else return
   match shortcut {
     :bottle(scent) => game.toggle(scent)
     :uncork => game.uncork()
@@ -47,5 +56,6 @@ pub fn press(key: KeyEvent) {
     :step(across, along) => game.play(game.step(across, along))
     :window(window) => game.play(:swing(window))
     :open(sheet) => game.open_sheet(sheet)
+    :look(by) => game.look(by)
   }
 }

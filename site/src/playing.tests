@@ -50,3 +50,14 @@ pub fn switch_errand(tab: BrowserTab, title: Str) {
 pub fn standing(tab: BrowserTab) -> List<Text> {
   tab.texts(css(".turns-left, .briefing h2, .standing"))
 }
+
+// Fails at The Bad Jam in three turns, and leaves its transcripts open.
+pub fn fail_at_jam(tab: BrowserTab) {
+  choose_errand(tab, "The Bad Jam")
+  tab.click("Step closer")
+  say(tab, "gift danger")
+  say(tab, "me not")
+  tab.click("Say goodbye")
+}
+
+pub fn look_back(tab: BrowserTab, turn: Int) { tab.click("Look back at turn {turn}") }

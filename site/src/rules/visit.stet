@@ -135,6 +135,14 @@ pub fn Visit.leave(edit self) {
   @has_left = true
 }
 
+// The visit as it was after that many turns, before any goodbye.
+pub fn Visit.up_to(self, count: Int) -> Visit {
+  require 0 <= count <= @turns.size
+  claim result.errand == @errand and result.turns == @turns[..count] and not result.has_left
+
+  Visit { errand: @errand, turns: @turns[..count], has_left: false }
+}
+
 // Plays the moves in order, and leaves out any that aren't allowed.
 pub fn replay(errand: Errand, moves: [Move]) -> Visit {
   var visit = Visit(errand)

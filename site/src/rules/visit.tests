@@ -94,3 +94,10 @@ test "a guest who does nothing at first is misheard only in yesterday's air" {
     expect heard(played(errand, "wait")) == [if errand == :yesterday { :no } else { :silence }]
   }
 }
+
+test "a visit up to any turn is the one that those moves make" (errand: Errand, moves: List<Move>) {
+  var visit = replay(errand, moves)
+  visit.leave()
+  made = visit.turns.map(turn => turn.move)
+  for count in 0..=made.size { expect visit.up_to(count) == replay(errand, made[..count]) }
+}

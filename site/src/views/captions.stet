@@ -6,10 +6,10 @@ import ./words { Saying, Slips }
 
 pub view Captions() {
   <div class="captions" role="status">
-    if game.visit.turns.last() is some(turn) {
+    if game.shown.turns.last() is some(turn) {
       <Meant turn={turn} key={turn.number}/>
       if game.told.turns.size == turn.number {
-        <Outcome turn={turn} notes={slips(game.visit, turn, :narrator)}/>
+        <Outcome turn={turn} notes={slips(game.shown, turn, :narrator)}/>
       }
     } else {
       <p class="caption welcome">

@@ -10,10 +10,11 @@ header p { margin: 0 }
 ol { margin: 0; padding: 0; list-style: none }
 
 h3 { margin: 0; padding: 10px 14px 8px; border-bottom: 2px solid #2e243355; border-radius: 8px 8px 0 0; color: inherit; font: 1.15rem var(--font-heading) }
-h3:first-child, .guest { background: #f3ead6 }
+h3:first-child, .yours { background: #f3ead6 }
 h3:last-child, .host { background: #dfe6d3 }
 
-.line { position: relative; display: grid; align-content: start; gap: 2px; padding: 8px 12px 8px 38px; border-bottom: 1px solid #2e243320 }
+.line { position: relative; display: grid; align-content: start; gap: 2px; padding: 8px 12px 8px 38px }
+.yours, .host { border-bottom: 1px solid #2e243320 }
 .line p { margin: 0 }
 .line :global(.slips) { color: #544a5c; font-size: 0.8rem }
 .line :global(.chips) { white-space: normal }
@@ -26,6 +27,11 @@ h3:last-child, .host { background: #dfe6d3 }
 .gain { color: #27622c }
 .loss { color: #9c2c18 }
 
+.yours { display: flex; justify-content: space-between; align-items: start }
+.look-back { flex: none; display: flex; align-items: center; gap: 5px; min-height: 36px; margin: 3px; padding: 0 8px; border-radius: 8px; color: #6b4310; font-size: 0.85rem; scroll-margin-top: 48px }
+.look-back:hover { background: #2e243318 }
+.look-back:focus-visible { outline: 2px solid #2e2433; outline-offset: -2px }
+
 .copy { margin-right: auto }
 
 @media (max-width: 600px) {
@@ -34,4 +40,6 @@ h3:last-child, .host { background: #dfe6d3 }
   .line { padding: 6px 6px 6px 24px }
   .turn { top: 9px; left: 0; width: 18px }
   .said { font-size: 1rem }
+  .yours { flex-direction: column }
+  .look-back { min-height: 44px; margin: -6px 0 0 16px }
 }

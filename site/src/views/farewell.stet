@@ -29,7 +29,10 @@ pub view Farewell(visit: Visit, ending: Ending) {
       <div class="titles"><h3>"Your transcript"</h3><h3>"Osmund's transcript"</h3></div>
       <ol>
         for turn in visit.turns key turn.number {
-          <li><GuestLine turn={turn}/><HostLine turn={turn} notes={slips(visit, turn, :host)}/></li>
+          <li>
+            <div class="yours"><GuestLine turn={turn}/><LookBackButton turn={turn.number}/></div>
+            <HostLine turn={turn} notes={slips(visit, turn, :host)}/>
+          </li>
         }
       </ol>
     </div>
@@ -50,6 +53,17 @@ view GuestLine(turn: Turn) {
       <p class="said quiet">"I {deed(turn)}."</p>
     }
   </div>
+}
+
+view LookBackButton(turn: Int) {
+  <button
+    class="plain look-back"
+    aria-label="Look back at turn {turn}"
+    on.click={game.look_back(turn)}
+  >
+    <Icon name={icons.eye}/>
+    "Look back"
+  </button>
 }
 
 view HostLine(turn: Turn, notes: List<Slip>) {

@@ -52,7 +52,7 @@ fn animate(canvas: HTMLCanvasElement) {
 fn paint(edit painter: Painter, now: F64) {
   is_calm = Window.matches_media("(prefers-reduced-motion: reduce)")
   frame = frame_at(
-    if is_calm { game.told } else { game.visit },
+    if is_calm { game.told } else { game.shown },
     if is_calm { 60.0 } else { game.seconds_into_turn() },
   )
   painter.paint(frame, Viewing {

@@ -8,10 +8,17 @@ import ../rules/turn { Move }
 import ../rules/visit { Ending, most_bottles }
 import ../transcripts { headline }
 import ./farewell { Onward }
+import ./looking_back { LookingBack }
 import ./words { Quote, Saying }
 
 pub view Tray() {
-  if game.told.ending() is some(ending) { <Afterward ending={ending}/> } else { <Controls/> }
+  if game.recalled is some(turn) {
+    <LookingBack turn={turn}/>
+  } else if game.told.ending() is some(ending) {
+    <Afterward ending={ending}/>
+  } else {
+    <Controls/>
+  }
 }
 
 view Afterward(ending: Ending) {
