@@ -60,16 +60,19 @@ pub fn Diary.has_smelled(self, phrase: Phrase) -> Bool {
   @smelled.has(phrase.mix())
 }
 
-// Only the moves are saved, so a transcript can't come from anywhere but the rules.
-pub data Bookmark { errand: Errand = :sugar, moves: List<Move> = [], has_left: Bool = false }
+// Only the moves are saved, so a transcript can't come from anywhere but the rules. Only a tab's
+// own bookmark has a rehearsal.
+pub data Bookmark {
+  errand: Errand = :sugar,
+  moves: List<Move> = [],
+  has_left: Bool = false,
+  rehearsal: List<Move>? = none,
+}
+
 pub Bookmark is Json
 
 pub fn Bookmark.of(visit: Visit) -> Bookmark {
-  Bookmark {
-    errand: visit.errand,
-    moves: visit.turns.map(turn => turn.move),
-    has_left: visit.has_left,
-  }
+  Bookmark { errand: visit.errand, moves: visit.moves(), has_left: visit.has_left }
 }
 
 pub fn Bookmark.resume(self) -> Visit {

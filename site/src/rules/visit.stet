@@ -129,6 +129,13 @@ pub fn Visit.play(edit self, move: Move) -> Bool {
   true
 }
 
+// The visit as it would be after a move, which is the same if the move isn't allowed.
+pub fn Visit.after(self, move: Move) -> Visit {
+  var visit = self
+  _ = visit.play(move)
+  visit
+}
+
 pub fn Visit.leave(edit self) {
   claim @ending() is not none and @turns == old @turns and @errand == old @errand
 
@@ -145,10 +152,14 @@ pub fn Visit.up_to(self, count: Int) -> Visit {
 
 // Plays the moves in order, and leaves out any that aren't allowed.
 pub fn replay(errand: Errand, moves: [Move]) -> Visit {
+  claim result.errand == errand and not result.has_left
+
   var visit = Visit(errand)
   for move in moves { _ = visit.play(move) }
   visit
 }
+
+pub fn Visit.moves(self) -> List<Move> { @turns.map(turn => turn.move) }
 
 pub fn Visit.turns_left(self) -> Int { @errand.turns - @turns.size }
 

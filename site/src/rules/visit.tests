@@ -98,6 +98,6 @@ test "a guest who does nothing at first is misheard only in yesterday's air" {
 test "a visit up to any turn is the one that those moves make" (errand: Errand, moves: List<Move>) {
   var visit = replay(errand, moves)
   visit.leave()
-  made = visit.turns.map(turn => turn.move)
+  made = visit.moves()
   for count in 0..=made.size { expect visit.up_to(count) == replay(errand, made[..count]) }
 }

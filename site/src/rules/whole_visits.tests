@@ -24,7 +24,7 @@ pub fn some_move(game: Game, edit dice: random.Rng) -> Move {
   }
 }
 
-fn compare(visit: Visit, game: Game) {
+pub fn compare(visit: Visit, game: Game) {
   now = visit.now()
   expect visit.ending()?.name == game.ending()
   expect seals_for(visit).map(seal => Text(seal.name)) == game.seals()

@@ -1,0 +1,85 @@
+// All that one tab is playing: its real visit, and any rehearsal that has been made from it.
+import ./diary { Bookmark }
+import ./errands { Errand }
+import ./turn { Move }
+import ./visit { Visit, replay }
+
+pub type Sitting { pub readonly real: Visit, pub readonly rehearsal: Visit? }
+  // There are always real transcripts to go back to, and a rehearsal has no goodbye.
+  claim if @rehearsal is some(rehearsal) {
+    @real.ending() is not none and rehearsal.errand == @real.errand and not rehearsal.has_left
+  }
+
+pub fn Sitting.new(errand: Errand) -> Sitting {
+  claim result.real.errand == errand and result.real.turns.is_empty() and result.rehearsal is none
+
+  Sitting { real: Visit(errand), rehearsal: none }
+}
+
+// The visit that the guest's moves go to.
+pub fn Sitting.current(self) -> read Visit {
+  if @rehearsal is some(rehearsal) { return rehearsal }
+  @real
+}
+
+// Takes a turn, or returns false if the move isn't allowed.
+pub fn Sitting.play(edit self, move: Move) -> Bool {
+  claim result == (old self).current().allows(move)
+  claim @current() == (old self).current().after(move)
+  claim (@rehearsal is none) == (old @rehearsal is none)
+  claim if @rehearsal is not none { @real == old @real }
+
+  if edit @rehearsal is some(rehearsal) { return rehearsal.play(move) }
+  @real.play(move)
+}
+
+pub fn Sitting.leave(edit self) {
+  claim if old @rehearsal is not none { self == old self }
+
+  if @rehearsal is none { @real.leave() }
+}
+
+// A visit that has ended can be rehearsed from wherever the guest could still have moved.
+pub fn Sitting.can_rehearse(self, turn: Int) -> Bool {
+  visit = @current()
+  visit.ending() is not none and 0 <= turn <= visit.turns.size and visit.up_to(turn).allows(:wait)
+}
+
+pub fn Sitting.rehearse(edit self, turn: Int) {
+  require @can_rehearse(turn)
+  claim @real == old @real
+  claim @rehearsal is some(rehearsal)
+    and rehearsal.turns == (old self).current().turns[..turn]
+    and rehearsal.ending() is none
+
+  @rehearsal = @current().up_to(turn)
+}
+
+pub fn Sitting.can_take_back(self) -> Bool {
+  @rehearsal is some(rehearsal) and not rehearsal.turns.is_empty()
+}
+
+pub fn Sitting.take_back(edit self) {
+  require @can_take_back()
+  spec before = (old self).current().turns
+  claim @real == old @real
+  claim @rehearsal is some(rehearsal) and rehearsal.turns == before[..before.size - 1]
+
+  @rehearsal = @current().up_to(@current().turns.size - 1)
+}
+
+pub fn Sitting.stop_rehearsing(edit self) {
+  claim @real == old @real and @rehearsal is none
+
+  @rehearsal = none
+}
+
+pub fn Sitting.bookmark(self) -> Bookmark {
+  Bookmark { ..Bookmark.of(@real), rehearsal: @rehearsal.map(visit => visit.moves()) }
+}
+
+pub fn Sitting.resume(bookmark: Bookmark) -> Sitting {
+  real = bookmark.resume()
+  if real.ending() is none { return Sitting { real, rehearsal: none } }
+  Sitting { real, rehearsal: bookmark.rehearsal.map(moves => replay(real.errand, moves)) }
+}

@@ -1,0 +1,74 @@
+import json
+import random
+import ./model { Game }
+import ./scripts { move_named }
+import ./whole_visits { compare, some_move }
+
+fn failed_jam() -> Sitting {
+  var sitting = Sitting(:jam)
+  for name in ["closer", "gift danger", "me not"] { expect sitting.play(move_named(name)) }
+  expect not sitting.can_rehearse(2)
+  sitting.leave()
+  sitting
+}
+
+test "a visit that was left can be rehearsed from any turn, and nothing real can be taken back" {
+  sitting = failed_jam()
+  expect [-1, 0, 1, 2, 3, 4].filter(turn => sitting.can_rehearse(turn)) == [0, 1, 2, 3]
+  expect not sitting.can_take_back()
+}
+
+test "a rehearsal that's taken back to the opening is still one after it's saved" {
+  var sitting = failed_jam()
+  sitting.rehearse(1)
+  sitting.take_back()
+  expect not sitting.can_take_back()
+  expect reopened(sitting).rehearsal == Visit(:jam)
+}
+
+test "a save from before there were rehearsals opens without one" {
+  saved = `{"errand":"jam","moves":["wait"],"has_left":true}`
+  sitting = Sitting.resume(json.decode<Bookmark>(saved))
+  expect sitting.real.turns.size == 1 and sitting.real.has_left and sitting.rehearsal is none
+}
+
+test "a save can't have a rehearsal of a visit that's still under way" {
+  expect Sitting.resume(Bookmark { moves: [:wait], rehearsal: some([:wait]) }).rehearsal is none
+}
+
+fn reopened(sitting: Sitting) -> Sitting {
+  Sitting.resume(json.decode<Bookmark>(json.encode(sitting.bookmark())) catch _ { panic("unread") })
+}
+
+// The model has no way to undo, so the test keeps the game as it was after each turn.
+test "a rehearsal goes as the same moves do in the plain model, whatever is taken back" (
+  errand: Errand,
+  seed: u32,
+) {
+  var sitting = Sitting(errand), games: List<Game> = [Game(errand)], dice = random.new(seed)
+  var real: Visit? = none
+  for _ in 0..60 {
+    var game = copy games[games.size - 1]
+    if real is none and game.ending() is not none { real = sitting.real }
+    if game.ending() is not none and (sitting.rehearsal is none or dice.below(2) == 0) {
+      turn = dice.below(games.size)
+      expect sitting.can_rehearse(turn) == (games[turn].ending() is none)
+      if games[turn].ending() is not none { continue }
+      sitting.rehearse(turn)
+      games.truncate(turn + 1)
+    } else if sitting.can_take_back() and dice.below(4) == 0 {
+      sitting.take_back()
+      _ = games.pop()
+    } else {
+      move = some_move(game, edit dice)
+      is_allowed = game.play(move)
+      expect sitting.play(move) == is_allowed
+      if is_allowed { games.push(game) }
+    }
+
+    compare(sitting.current(), games[games.size - 1])
+    expect real is none or sitting.real == real
+  }
+
+  expect reopened(sitting) == sitting
+}
