@@ -14,6 +14,7 @@
   --candle: #f0c274;
   --good: #a6e0a0;
   --bad: #ff9d8a;
+  --imagined: #b5d8ff;
 }
 
 /* The look's own parts take their colors from these. */
@@ -47,6 +48,8 @@
   font: 600 0.78rem / 1.55 var(--font-sans);
 }
 
+.rehearsal { display: flex; gap: 6px; align-items: center; margin: 0; padding: 2px 12px; border-radius: 1em; background: var(--imagined); color: var(--night); font-size: 0.9rem; font-weight: 600 }
+
 .quote { font-family: var(--font-heading); font-style: italic; line-height: 1.2 }
 
 .slips { display: flex; flex-wrap: wrap; gap: 2px 14px; margin: 0; padding: 0; list-style: none; font-size: 0.85rem }
@@ -61,6 +64,7 @@ h1 em { color: var(--candle) }
 
 .stage { position: relative; container-type: inline-size }
 .stage canvas { display: block; width: 100%; aspect-ratio: 1080 / 560; border-radius: 14px }
+.stage > .rehearsal { position: absolute; top: calc(100cqw * 560 / 1080 - 8px); left: 8px; translate: 0 -100%; pointer-events: none }
 .clickable { cursor: pointer }
 
 main { display: grid; grid-template: auto 1fr / minmax(0, 1fr) 320px; gap: 12px 14px; align-items: start }

@@ -9,6 +9,7 @@ import ./views/errand_list { ErrandList }
 import ./views/farewell { Farewell }
 import ./views/help { Help }
 import ./views/phrasebook { Phrasebook }
+import ./views/rehearsal { RehearsalBadge, StopRehearsing }
 import ./views/room_view { Room }
 import ./views/tray { Tray }
 
@@ -37,16 +38,21 @@ view Page() {
     <main>
       <div class="stage">
         <Room/>
+        if game.is_rehearsing { <RehearsalBadge/> }
         <Captions/>
       </div>
       <Tray/>
       <aside>
         <Briefing/>
         <Gauges/>
-        <button class="ghost" disabled={not game.is_under_way} on.click={game.leave()}>
-          <Icon name={icons.door_open}/>
-          "Say goodbye"
-        </button>
+        if game.is_rehearsing {
+          <StopRehearsing/>
+        } else {
+          <button class="ghost" disabled={not game.is_under_way} on.click={game.leave()}>
+            <Icon name={icons.door_open}/>
+            "Say goodbye"
+          </button>
+        }
       </aside>
     </main>
     if game.sheet is some(sheet) { <OpenSheet sheet={sheet}/> }
@@ -63,7 +69,7 @@ view SheetButton(sheet: game.Sheet, label: Str, children: view()) {
 view OpenSheet(sheet: game.Sheet) {
   match sheet {
     :transcripts => if game.told.ending() is some(ending) {
-      <Farewell visit={game.told} ending={ending}/>
+      <Farewell visit={game.told} ending={ending} key={game.is_rehearsing}/>
     }
     :errands => <ErrandList/>
     :phrasebook => <Phrasebook/>

@@ -71,6 +71,22 @@ fn saved_game(tab: BrowserTab) -> Game {
   saved
 }
 
+// Random steps may end in a look back or a rehearsal. This reads a rehearsal back, and leaves both.
+fn return_to_real_visit(tab: BrowserTab) {
+  if tab.is_visible("Back to the transcripts") {
+    tab.click("Back to the transcripts")
+    tab.press("escape")
+  }
+
+  bookmark = json.decode<Bookmark>(tab.stored(:session, "own-visit") else `{}`)
+  moves = bookmark.rehearsal else return
+  var rehearsed = Game(bookmark.errand)
+  for move in moves { expect rehearsed.play(move) }
+  expect_page_to_tell(tab, rehearsed, rehearsed)
+  tab.click("Stop rehearsing")
+  tab.press("escape")
+}
+
 test "clicking about at random never breaks the page, which tells the visit that was played" {
   set_time_limit(180s)
   tab = open_game()
@@ -79,6 +95,7 @@ test "clicking about at random never breaks the page, which tells the visit that
     tab.run_random_steps(60)
     wait(4s)
     tab.press("escape")
+    return_to_real_visit(tab)
     played = saved_game(tab)
     expect_page_to_tell(tab, played, played)
     if played.lines.is_empty() { continue }

@@ -1,12 +1,13 @@
-// The visit that's being played, and the bottles that are in the guest's hand.
+// The visit that is on the page, real or rehearsed, and the bottles that are in the guest's hand.
 import storage
 import ./picture/frame { drift_time }
 import ./rules/diary { Bookmark, Diary }
 import ./rules/errands { Errand }
 import ./rules/room { nearest_on_rug, stride }
 import ./rules/scents { Mix, Scent }
+import ./rules/sitting { Sitting }
 import ./rules/turn { Move }
-import ./rules/visit { Visit, most_bottles }
+import ./rules/visit { most_bottles }
 import ./sound
 
 // The host's last reaction stays in view for this long before the transcripts cover it.
@@ -20,7 +21,11 @@ pub live diary = @saved_diary.value
 live own_bookmark = storage.slot("own-visit", Bookmark {}, area: :session, shows_notice: false)
 live last_played = storage.slot("visit", Bookmark {})
 
-pub var visit = (@own_bookmark.found else @last_played.value).resume()
+var sitting = Sitting.resume(@own_bookmark.found else @last_played.value)
+
+// It's the rehearsal if there is one, and otherwise the real visit.
+pub live visit = @sitting.current()
+pub live is_rehearsing = @sitting.rehearsal is not none
 
 // A visit is this tab's own from the start, though taking it up doesn't count as playing it.
 task take_up_visit { keep_in_tab() }
@@ -49,12 +54,13 @@ pub var hand = Mix {}
 pub type Sheet = transcripts | errands | phrasebook | help
 pub var sheet: Sheet? = none
 
-// The errand that the guest has just left the visit for. It's forgotten as the transcripts close,
-// though not if they only make way for a look back.
+// The errand that the guest has just left the visit for. It's forgotten as the real transcripts
+// close, though not if they only make way for a look back or a rehearsal.
 pub var picked: Errand? = none
 
 tested claim if @picked is not none {
-  (@sheet == :transcripts or @recalled is not none) and @visit.ending() == :walked_out
+  (@sheet == :transcripts or @recalled is not none or @is_rehearsing)
+    and @sitting.real.ending() == :walked_out
 }
 
 // A visit that has been resumed shows its last turn as over.
@@ -86,14 +92,14 @@ pub fn step(across: Int, along: Int) -> Move {
 pub fn play(move: Move) {
   if not @visit.allows(move) { return }
   @told = @visit
-  _ = @visit.play(move)
+  _ = @sitting.play(move)
   if move is :say(bottles) {
     @hand = Mix {}
     sound.pop(bottles)
   }
 
   @turn_began = Clock.monotonic()
-  save()
+  if @is_rehearsing { keep_in_tab() } else { save() }
   tell_after_drift()
 }
 
@@ -109,11 +115,12 @@ action tell_after_drift() {
   @sheet = :transcripts
 }
 
-pub live is_under_way = not @visit.turns.is_empty() and @visit.ending() is none
+// This is only ever true of a real visit, since a rehearsal can be dropped at any time.
+pub live is_under_way = not @sitting.real.turns.is_empty() and @sitting.real.ending() is none
 
 pub fn leave() {
   if not @is_under_way { return }
-  @visit.leave()
+  @sitting.leave()
   save()
   @told = @visit
   open_sheet(:transcripts)
@@ -132,7 +139,7 @@ pub fn choose(errand: Errand) {
 }
 
 fn begin(errand: Errand) {
-  @visit = Visit(errand)
+  @sitting = Sitting(errand)
   save()
   @hand = Mix {}
   @picked = none
@@ -142,7 +149,9 @@ fn begin(errand: Errand) {
 pub fn look_back(turn: Int) { cut_to(turn) }
 
 // `by` is -1 for the turn before, and 1 for the turn after.
-pub fn can_look(by: Int) -> Bool { @recalled is some(turn) and 0 <= turn + by <= @visit.turns.size }
+pub fn can_look(by: Int) -> Bool {
+  @recalled is some(turn) and 0 <= turn + by <= @visit.turns.size
+}
 
 pub fn look(by: Int) {
   if can_look(by) and @recalled is some(turn) { look_back(turn + by) }
@@ -151,6 +160,31 @@ pub fn look(by: Int) {
 pub fn return_to_transcripts() {
   cut_to(none)
   open_sheet(:transcripts)
+}
+
+pub live can_rehearse = @recalled is some(turn) and @sitting.can_rehearse(turn)
+
+pub fn rehearse() {
+  if not @can_rehearse { return }
+  @sitting.rehearse(@recalled else panic("a rehearsal begins at the turn that's looked back at"))
+  keep_in_tab()
+  @hand = Mix {}
+  cut_to(none)
+}
+
+pub live can_take_back = @recalled is none and @sitting.can_take_back()
+
+pub fn take_back() {
+  if not @can_take_back { return }
+  @sitting.take_back()
+  keep_in_tab()
+  cut_to(none)
+}
+
+pub fn stop_rehearsing() {
+  @sitting.stop_rehearsing()
+  keep_in_tab()
+  return_to_transcripts()
 }
 
 // Shows the room with no drift and no sheet, as it was after a turn or else as it is now.
@@ -163,13 +197,13 @@ fn cut_to(turn: Int?) {
 }
 
 fn save() {
-  latest = @visit
+  latest = @sitting.real
   keep_in_tab()
   @last_played.set(Bookmark.of(latest))
   @saved_diary.change(it => it.record(latest))
 }
 
-fn keep_in_tab() { @own_bookmark.set(Bookmark.of(@visit)) }
+fn keep_in_tab() { @own_bookmark.set(@sitting.bookmark()) }
 
 pub fn open_sheet(sheet: Sheet) {
   // Someone who has already read the transcripts shouldn't be shown them again.
@@ -178,6 +212,6 @@ pub fn open_sheet(sheet: Sheet) {
 }
 
 pub fn close_sheet() {
-  if @sheet == :transcripts { @picked = none }
+  if @sheet == :transcripts and not @is_rehearsing { @picked = none }
   @sheet = none
 }

@@ -1,5 +1,7 @@
 import test_tabs { BrowserTab, css, open_blank_tab }
-import ./playing { borrow_sugar, choose_errand, open_game, say, standing, switch_errand, take_turn }
+import ./playing {
+  borrow_sugar, choose_errand, open_game, say, standing, switch_errand, take_turn, ticked_phrases,
+}
 
 with test_tabs
 
@@ -90,14 +92,6 @@ test "a browser that can't save says so at the first move, and not before" {
   expect not tab.has_text(css("body"), notice)
   tab.click("Wait")
   expect tab.has_text(css("body"), notice)
-}
-
-// The words of the phrases that the phrasebook ticks.
-fn ticked_phrases(tab: BrowserTab) -> List<Text> {
-  tab.click("Phrasebook")
-  ticked = tab.texts(css("tbody tr:has(.sr-only) .literal"))
-  tab.press("escape")
-  ticked
 }
 
 test "the phrasebook keeps its ticks through another errand and a reload" {

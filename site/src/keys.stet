@@ -12,6 +12,7 @@ pub type Shortcut =
   | window(Casement)
   | open(game.Sheet)
   | look(Int)
+  | take_back
 
 fn command(id: Shortcut, label: Str, keys: shortcuts.Keys) -> shortcuts.Command<Shortcut> {
   shortcuts.Command { id, label, keys }
@@ -41,7 +42,17 @@ pub live looking_commands: List<shortcuts.Command<Shortcut>> = [
   command(:look(1), "Later", "right"),
 ]
 
-live available = if game.recalled is none { @commands } else { @looking_commands + @commands }
+pub live rehearsing_commands: List<shortcuts.Command<Shortcut>> = [
+  command(:take_back, "Take back", "z"),
+]
+
+live available = if game.recalled is not none {
+  @looking_commands + @commands
+} else if game.is_rehearsing {
+  @rehearsing_commands + @commands
+} else {
+  @commands
+}
 
 var listener = shortcuts.Listener()
 
@@ -57,5 +68,6 @@ pub fn press(key: KeyEvent) {
     :window(window) => game.play(:swing(window))
     :open(sheet) => game.open_sheet(sheet)
     :look(by) => game.look(by)
+    :take_back => game.take_back()
   }
 }

@@ -61,3 +61,17 @@ pub fn fail_at_jam(tab: BrowserTab) {
 }
 
 pub fn look_back(tab: BrowserTab, turn: Int) { tab.click("Look back at turn {turn}") }
+
+pub fn rehearse_from(tab: BrowserTab, turn: Int) {
+  look_back(tab, max(turn, 1))
+  if turn == 0 { tab.click("Earlier") }
+  tab.click("Rehearse from here")
+}
+
+// The words of the phrases that the phrasebook ticks.
+pub fn ticked_phrases(tab: BrowserTab) -> List<Text> {
+  tab.click("Phrasebook")
+  ticked = tab.texts(css("tbody tr:has(.sr-only) .literal"))
+  tab.press("escape")
+  ticked
+}

@@ -54,7 +54,7 @@ fn expect_captions(tab: BrowserTab, game: Game, is_drifting: Bool) {
 }
 
 // The transcripts have to be open.
-pub fn expect_transcripts(tab: BrowserTab, game: Game) {
+pub fn expect_transcripts(tab: BrowserTab, game: Game, is_rehearsal: Bool = false) {
   var guest = List<Text>(), host = List<Text>(), garbled = List<Text>()
   for i, line in game.lines {
     guest.push("{i + 1} {if line.meant == "" { "I {line.deed}." } else { saying(line.meant) }}")
@@ -76,17 +76,20 @@ pub fn expect_transcripts(tab: BrowserTab, game: Game) {
       "{length}. {remarks - garbled.size} of {remarks.with_noun("remark")} arrived as you meant."
     },
   ]
-  expect tab.texts(css("dialog .tally ~ *")).join(" ") == seal_words(game)
+  expect tab.texts(css("dialog .tally ~ *")).join(" ") == seal_words(game, is_rehearsal)
   expect tab.texts(css("dialog .earned"))
-    == game.seals().map(seal => "Earned: {condition(seal, game)}")
+    == if is_rehearsal { [] } else { game.seals().map(seal => "Earned: {condition(seal, game)}") }
+  expect tab.texts(css("dialog .rehearsal")).join(" ")
+    == if is_rehearsal { "Rehearsal" } else { "" }
 
   tab.click(css(".copy"))
-  expect tab.copied() == copied_text(game)
+  expect tab.copied() == copied_text(game, if is_rehearsal { " (Rehearsal)" } else { "" })
 }
 
 // All that the transcripts say about seals.
-fn seal_words(game: Game) -> Text {
+fn seal_words(game: Game, is_rehearsal: Bool) -> Text {
   if game.errand == :social_call { return "" }
+  if is_rehearsal { return "A rehearsal earns no seals." }
   if game.seals().is_empty() { return "No seals this time." }
   ["agreed", "brisk", "cherished"]
     .map(
@@ -114,7 +117,7 @@ fn host_line(line: Line) -> Text {
   parts.join(" ")
 }
 
-fn copied_text(game: Game) -> Text {
+fn copied_text(game: Game, mark: Str) -> Text {
   var guest = "", host = ""
   for i, line in game.lines {
     guest += if line.meant == "" {
@@ -130,7 +133,7 @@ fn copied_text(game: Game) -> Text {
     }
   }
 
-  "Still Hanging in the Air: {game.errand.title}\n\nMy transcript\n{guest}\nOsmund's transcript\n{host}"
+  "Still Hanging in the Air: {game.errand.title}{mark}\n\nMy transcript\n{guest}\nOsmund's transcript\n{host}"
 }
 
 fn is_garbled(line: Line) -> Bool { line.meant != "" and line.meant != line.smelled }

@@ -35,10 +35,11 @@ pub fn tally(visit: Visit) -> Text {
   "{length}. {intact} of {remarks.with_noun("remark")} arrived as you meant."
 }
 
-pub fn as_text(visit: Visit) -> Text {
+pub fn as_text(visit: Visit, is_rehearsal: Bool = false) -> Text {
   mine = visit.turns.map(turn => guest_line(turn)).join("\n")
   its = visit.turns.map(turn => host_line(turn)).join("\n")
-  "Still Hanging in the Air: {visit.errand.title}\n\nMy transcript\n{mine}\n\nOsmund's transcript\n{its}\n"
+  title = "{visit.errand.title}{if is_rehearsal { " (Rehearsal)" } else { "" }}"
+  "Still Hanging in the Air: {title}\n\nMy transcript\n{mine}\n\nOsmund's transcript\n{its}\n"
 }
 
 fn guest_line(turn: Turn) -> Text {

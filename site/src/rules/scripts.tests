@@ -1,5 +1,6 @@
 // Lets a test write a visit as a script, such as "you me, wait, closer, left window".
 import ./errands { Errand }
+import ./model { Game }
 import ./room { Spot }
 import ./scents { Mix, Scent }
 import ./turn { Move }
@@ -38,4 +39,11 @@ pub table perfect_visit(errand: Errand) -> Str {
   :lost_bottle => "you me, danger, you me, right window, me, danger"
   :treaty      => "you me not, you gift danger, left window, you me gift, you gift not, you me danger"
   :social_call => "wait"
+}
+
+// The same script, in the plain model.
+pub fn modeled(errand: Errand, script: Str) -> Game {
+  var game = Game(errand)
+  for name in script.split(',') { expect game.play(move_named(name.trim())) }
+  game
 }

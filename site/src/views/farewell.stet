@@ -3,22 +3,27 @@ import icons { Icon }
 import widgets/dialog
 import ../game
 import ../narration { Slip, deed, signed, slips }
+import ../rules/errands { Errand }
 import ../rules/seals { seals_for }
 import ../rules/turn { Turn }
 import ../rules/visit { Ending, Visit }
 import ../transcripts { as_text, epilogue, headline, tally }
+import ./rehearsal { RehearsalBadge, StopRehearsing }
 import ./seal_views { Seals }
 import ./words { Quote, Saying, Slips }
 
 pub view Farewell(visit: Visit, ending: Ending) {
   <dialog.Dialog class="folio" aria-label="Transcripts" on.close={game.close_sheet()}>
     <header>
+      if game.is_rehearsing { <RehearsalBadge/> }
       <h2 tabindex="-1" autofocus>{headline(ending)}</h2>
       <p class="epilogue">{epilogue(visit, ending)}</p>
       <p class="tally">{tally(visit)}</p>
       if visit.errand != :social_call {
         earned = seals_for(visit)
-        if earned.is_empty() {
+        if game.is_rehearsing {
+          <p class="muted">"A rehearsal earns no seals."</p>
+        } else if earned.is_empty() {
           <p class="muted">"No seals this time."</p>
         } else {
           <Seals errand={visit.errand} earned={earned}/>
@@ -37,8 +42,9 @@ pub view Farewell(visit: Visit, ending: Ending) {
       </ol>
     </div>
     <footer>
-      <CopyButton text={as_text(visit)}/>
+      <CopyButton text={as_text(visit, is_rehearsal: game.is_rehearsing)}/>
       <button class="ghost" on.click={game.close_sheet()}>"Look at the room"</button>
+      if game.is_rehearsing { <StopRehearsing/> }
       <Onward/>
     </footer>
   </dialog.Dialog>
@@ -105,7 +111,13 @@ view CopyButton(text: Text) {
 
 // The buttons that lead on from a visit that has ended.
 pub view Onward() {
-  live next = if game.visit.ending() == :agreed { game.visit.errand.next() } else { game.picked }
+  live next: Errand? = if game.is_rehearsing {
+    none
+  } else if game.visit.ending() == :agreed {
+    game.visit.errand.next()
+  } else {
+    game.picked
+  }
 
   <button class.primary={@next is none} on.click={game.choose(game.visit.errand)}>
     "Try again"

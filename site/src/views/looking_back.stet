@@ -25,6 +25,9 @@ pub view LookingBack(turn: Int) {
     </div>
     <div class="ways-out">
       <button on.click={game.return_to_transcripts()}>"Back to the transcripts"</button>
+      if game.can_rehearse {
+        <button class="primary" on.click={game.rehearse()}>"Rehearse from here"</button>
+      }
     </div>
   </section>
 }

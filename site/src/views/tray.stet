@@ -9,6 +9,7 @@ import ../rules/visit { Ending, most_bottles }
 import ../transcripts { headline }
 import ./farewell { Onward }
 import ./looking_back { LookingBack }
+import ./rehearsal { Aids, TakeBack }
 import ./words { Quote, Saying }
 
 pub view Tray() {
@@ -26,6 +27,7 @@ view Afterward(ending: Ending) {
     <p class="quote">{headline(ending)}</p>
     <div class="row">
       <button on.click={game.open_sheet(:transcripts)}>"Read the transcripts"</button>
+      if game.is_rehearsing { <TakeBack/> }
       <Onward/>
     </div>
   </section>
@@ -57,6 +59,7 @@ view Controls() {
         "Uncork"
       </button>
     </div>
+    if game.is_rehearsing { <Aids/> }
     <Pauses/>
   </section>
 }
