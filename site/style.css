@@ -64,7 +64,8 @@ h1 em { color: var(--candle) }
 
 .stage { position: relative; container-type: inline-size }
 .stage canvas { display: block; width: 100%; aspect-ratio: 1080 / 560; border-radius: 14px }
-.stage > .rehearsal { position: absolute; top: calc(100cqw * 560 / 1080 - 8px); left: 8px; translate: 0 -100%; pointer-events: none }
+.stage > .rehearsal { position: absolute; top: 6px; left: 6px; box-shadow: 0 0 0 2px var(--night); pointer-events: none }
+@container (min-width: 620px) { .stage > .rehearsal { top: 15cqw; left: 10px } }
 .clickable { cursor: pointer }
 
 main { display: grid; grid-template: auto 1fr / minmax(0, 1fr) 320px; gap: 12px 14px; align-items: start }

@@ -4,6 +4,7 @@ import ../rules/room { Spot }
 import ../rules/turn { Move }
 import ./brush { Pen, new_sheet }
 import ./clouds { Haze, draw_motes }
+import ./daydream { draw_mist, wash_out }
 import ./fixtures { draw_candle, draw_window }
 import ./frame { Frame }
 import ./guest { draw_guest }
@@ -26,7 +27,7 @@ pub fn Painter.new(pen: Pen, scale: F64) -> Painter {
 
 // `seconds` drives the small motions that never stop, such as breathing. `offered` is the move that
 // a click would make, with the guest starting from `guest`.
-pub data Viewing { seconds: F64, letter_size: F64, offered: Move?, guest: Spot }
+pub data Viewing { seconds: F64, letter_size: F64, offered: Move?, guest: Spot, is_imagined: Bool }
 
 pub fn Painter.paint(edit self, frame: Frame, viewing: Viewing) {
   (seconds, letter_size) = (viewing.seconds, viewing.letter_size)
@@ -34,6 +35,11 @@ pub fn Painter.paint(edit self, frame: Frame, viewing: Viewing) {
   @pen.draw_image(@parlor.canvas, 0, 0, width, height)
   for (window, openness) in frame.openness { draw_window(@pen, window, openness, seconds) }
   draw_candle(@pen, frame.candle, seconds)
+  if viewing.is_imagined {
+    wash_out(@pen)
+    draw_mist(@pen)
+  }
+
   if viewing.offered is some(move) { draw_marker(@pen, move, viewing.guest) }
 
   // Most of the haze goes behind the two of them, and a veil of it in front.

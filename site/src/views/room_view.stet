@@ -60,6 +60,7 @@ fn paint(edit painter: Painter, now: F64) {
     letter_size: letter_size(),
     offered: @offered,
     guest: game.visit.now().guest,
+    is_imagined: game.is_rehearsing,
   })
 }
 

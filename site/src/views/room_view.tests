@@ -1,5 +1,5 @@
 import test_tabs { BrowserTab, css, wait }
-import ../playing { color_on_stage, open_game, say, stage_scale }
+import ../playing { color_on_stage, open_game, rehearse_from, say, stage_scale }
 
 with test_tabs
 
@@ -42,4 +42,23 @@ test "with reduced motion, the picture holds still" {
   first = color_on_stage(tab, 640.0, 300.0)
   wait(3s)
   expect first.b > 100 and color_on_stage(tab, 640.0, 300.0) == first
+}
+
+// The floor is brown in the real room, whose edges are dark.
+fn looks_imagined(tab: BrowserTab) -> (Bool, Bool) {
+  wait(600ms)
+  floor = color_on_stage(tab, 720.0, 480.0)
+  (floor.b > floor.r + 30, color_on_stage(tab, 540.0, 555.0).g > 120)
+}
+
+test "the room is blue and misty in a rehearsal, and only then" {
+  tab = open_game()
+  tab.click("Wait")
+  expect looks_imagined(tab) == (false, false)
+  tab.click("Say goodbye")
+  rehearse_from(tab, 1)
+  expect looks_imagined(tab) == (true, true)
+  tab.click("Stop rehearsing")
+  tab.press("escape")
+  expect looks_imagined(tab) == (false, false)
 }
