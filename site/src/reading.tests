@@ -3,6 +3,7 @@
 import test_tabs { BrowserTab, css }
 import ./rules/lexicon { look_up }
 import ./rules/model { Game, Line, scent_words, terms_of }
+import ./rules/scents { Mix }
 
 // While the air drifts, `told` is the game as it was before the latest move. Otherwise it's `game`.
 pub fn expect_page_to_tell(tab: BrowserTab, game: Game, told: Game) {
@@ -29,6 +30,17 @@ pub fn expect_page_to_tell(tab: BrowserTab, game: Game, told: Game) {
       "{(terms.turns - game.lines.size).with_noun("turn")} left"
     },
   ]
+}
+
+// `hand` is the bottles that have been picked up.
+pub fn expect_forecast(tab: BrowserTab, game: Game, hand: Mix) {
+  var later = copy game
+  expect later.play(if hand == Mix {} { :wait } else { :say(hand) })
+  line = later.lines[game.lines.size]
+  deed = if hand == Mix {} { "wait" } else { "uncork" }
+  smell = if line.smelled == "" { "Osmund smells nothing." } else { saying(line.smelled) }
+  change = if line.trust_change == 0 { "unchanged" } else { signed(line.trust_change) }
+  expect tab.texts(css(".forecast")) == ["Forecast if you {deed}: {smell} trust {change}"]
 }
 
 fn expect_captions(tab: BrowserTab, game: Game, is_drifting: Bool) {

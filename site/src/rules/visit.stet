@@ -111,6 +111,14 @@ pub fn Visit.allows(self, move: Move) -> Bool {
   }
 }
 
+// The turn that a move would bring, or none if it isn't allowed.
+pub fn Visit.forecast(self, move: Move) -> Turn? {
+  claim (result is none) == not @allows(move)
+
+  if not @allows(move) { return none }
+  Turn.play(@turns.size + 1, @now(), move, @errand.agenda())
+}
+
 // Takes a turn, or returns false if the move isn't allowed.
 pub fn Visit.play(edit self, move: Move) -> Bool {
   claim result == (old self).allows(move)
@@ -124,8 +132,11 @@ pub fn Visit.play(edit self, move: Move) -> Bool {
   claim every i in 0..old @turns.size { @turns[i] == (old @turns)[i] }
   claim @errand == old @errand and @has_left == old @has_left
 
-  if not @allows(move) { return false }
-  @turns.push(Turn.play(@turns.size + 1, @now(), move, @errand.agenda()))
+  // That turn is just the one that was forecast.
+  claim if result { @turns.last() == (old self).forecast(move) }
+
+  turn = @forecast(move) else return false
+  @turns.push(turn)
   true
 }
 

@@ -1,6 +1,9 @@
 // The parts of the page that only a rehearsal has.
 import icons { Icon }
 import ../game
+import ../narration { signed }
+import ../rules/turn { Move }
+import ./words { Saying }
 
 pub view RehearsalBadge() {
   <p class="rehearsal"><Icon name={icons.cloud}/>"Rehearsal"</p>
@@ -15,6 +18,27 @@ pub view TakeBack() {
     <Icon name={icons.undo_2}/>
     "Take back"
   </button>
+}
+
+// Like the controls, it's about the next move even while the last one's air is drifting.
+pub view Forecast() {
+  live move: Move = if game.hand.is_empty() { :wait } else { :say(game.hand) }
+
+  <p class="forecast" aria-live="polite">
+    if game.visit.forecast(@move) is some(turn) {
+      <small>"Forecast if you {if @move == :wait { "wait" } else { "uncork" }}: "</small>
+      <span>
+        if turn.smelled.is_empty() {
+          <span class="quote">"Osmund smells nothing."</span>
+        } else {
+          <Saying mix={turn.smelled}/>
+        }
+      </span>
+      <b class.gain={turn.trust_change() > 0} class.loss={turn.trust_change() < 0}>
+        " trust {if turn.trust_change() == 0 { "unchanged" } else { signed(turn.trust_change()) }}"
+      </b>
+    }
+  </p>
 }
 
 pub view Aids() {

@@ -3,8 +3,9 @@ import ../playing {
   choose_errand, fail_at_jam, look_back, open_game, rehearse_from, say, standing, take_turn,
   ticked_phrases,
 }
-import ../reading { expect_page_to_tell, expect_transcripts }
+import ../reading { expect_forecast, expect_page_to_tell, expect_transcripts }
 import ../rules/model { Game }
+import ../rules/scents { Mix }
 import ../rules/scripts { modeled }
 
 with test_tabs
@@ -14,6 +15,8 @@ fn failed_jam() -> Game {
 }
 
 fn is_rehearsing(tab: BrowserTab) -> Bool { tab.texts(css(".stage .rehearsal")) == ["Rehearsal"] }
+
+fn forecast(tab: BrowserTab) -> Text { tab.texts(css(".forecast")).join(" ") }
 
 test "a rehearsal can be taken back from its ending to the opening, and the real visit stays" {
   set_time_limit(120s)
@@ -26,6 +29,7 @@ test "a rehearsal can be taken back from its ending to the opening, and the real
   tab.click("Earlier")
   tab.click("Rehearse from here")
   expect is_rehearsing(tab) and not tab.is_visible("Say goodbye")
+  expect forecast(tab) == "Forecast if you wait: “No gift for you.” you gift not trust −1"
   take_turn(tab, "Wait")
   wait(2s)
   expect tab.texts(css("dialog h2")) == ["Shown the door"]
@@ -134,4 +138,23 @@ test "a rehearsal begins with empty hands, and its transcripts can stop it or tr
   }
 
   expect_page_to_tell(tab, Game(:sugar), Game(:sugar))
+}
+
+test "the forecast is for the bottles in hand, or for waiting, and doesn't wait for the drift" {
+  tab = open_game()
+  fail_at_jam(tab)
+  rehearse_from(tab, 2)
+  expect standing(tab)[0] == "18 turns left"
+  expect forecast(tab) == "Forecast if you wait: “The gift is poison.” gift danger trust −1"
+  for bottle in ["me", "not"] { tab.click(role(:button, bottle)) }
+  expect forecast(tab)
+    == "Forecast if you uncork: “Please don't poison me.” me gift danger not trust −1"
+  tab.click("Open left window")
+  expect_forecast(tab, modeled(:jam, "closer, gift danger, left window"), Mix {
+    me: true,
+    denial: true,
+  })
+
+  for key in "25zzz".chars { tab.press("{key}") }
+  expect forecast(tab) == "Forecast if you wait: Osmund smells nothing. trust unchanged"
 }

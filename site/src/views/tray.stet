@@ -9,7 +9,7 @@ import ../rules/visit { Ending, most_bottles }
 import ../transcripts { headline }
 import ./farewell { Onward }
 import ./looking_back { LookingBack }
-import ./rehearsal { Aids, TakeBack }
+import ./rehearsal { Aids, Forecast, TakeBack }
 import ./words { Quote, Saying }
 
 pub view Tray() {
@@ -38,6 +38,7 @@ view Controls() {
     <div class="bottles">
       for scent in Scent.all { <Bottle scent={scent}/> }
     </div>
+    if game.is_rehearsing { <Forecast/> }
     <div class="remark">
       <p class="turns-left">
         <Icon name={icons.flame}/>
