@@ -3,7 +3,6 @@ import storage
 import ./picture/frame { drift_time }
 import ./rules/diary { Bookmark, Diary }
 import ./rules/errands { Errand }
-import ./rules/room { nearest_on_rug, stride }
 import ./rules/scents { Mix, Scent }
 import ./rules/sitting { Sitting }
 import ./rules/turn { Move }
@@ -82,11 +81,7 @@ pub fn toggle(scent: Scent) {
 
 pub fn uncork() { play(:say(@hand)) }
 
-// A stride in a direction, where (1, 0) is toward the host.
-pub fn step(across: Int, along: Int) -> Move {
-  guest = @visit.now().guest
-  :walk(nearest_on_rug(guest.x + across * stride, guest.y + along * stride))
-}
+pub fn step(across: Int, along: Int) -> Move { @visit.now().step(across, along) }
 
 // A move that's made while the air is still drifting cuts that drift short, and is never lost.
 pub fn play(move: Move) {

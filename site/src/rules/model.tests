@@ -2,6 +2,7 @@
 // figures, spells scents as words, and calls none of the rules, so a slip there can't reach it.
 import ./errands { Errand }
 import ./lexicon { look_up }
+import ./room { Spot }
 import ./scents { Mix }
 import ./turn { Move }
 
@@ -178,6 +179,58 @@ pub fn Game.play(edit self, move: Move) -> Bool {
   })
 
   true
+}
+
+// What the hint is for, and its run. It tries the runs in order, and keeps the first of the best.
+pub fn Game.hint(self) -> (Text, List<Move>)? {
+  var runs = List<(List<Move>, Int, Int)>()
+  for first in @hintable_moves() {
+    var middle = copy self
+    if not middle.play(first) { continue }
+    runs.push(([first], middle.points_made, middle.trust))
+    for second in middle.hintable_moves() {
+      var end = copy middle
+      if end.play(second) { runs.push(([first, second], end.points_made, end.trust)) }
+    }
+  }
+
+  for aim in ["point", "trust"] {
+    for length in [1, 2] {
+      var best = List<Move>(), most_trust = -1
+      for (moves, points_made, trust) in runs {
+        helps = if aim == "point" { points_made > @points_made } else { trust > @trust }
+        if moves.size != length or not helps or trust <= most_trust { continue }
+        best = moves
+        most_trust = trust
+      }
+
+      if not best.is_empty() { return (Text(aim), best) }
+    }
+  }
+
+  none
+}
+
+fn Game.hintable_moves(self) -> List<Move> {
+  (x, y) = @guest
+  pauses: List<Move> = [
+    :wait, :walk(Spot { x: max(x - 180, 0), y }), :walk(Spot { x: x + 180, y }), :swing(:left),
+    :swing(:right),
+  ]
+  pauses + remarks().map(mix => Move.say(mix))
+}
+
+// Each is written as the first letters of its scents.
+pub fn remarks() -> List<Mix> {
+  "y m g d n ym yg yd yn mg md mn gd gn dn ymg ymd ymn ygd ygn ydn mgd mgn mdn gdn".words().list().map(
+    letters => Mix {
+      you: letters.has('y'),
+      me: letters.has('m'),
+      gift: letters.has('g'),
+      danger: letters.has('d'),
+      denial: letters.has('n'),
+    }
+  )
 }
 
 pub fn spell(mix: Mix) -> Text {

@@ -3,7 +3,7 @@ import json { Json }
 import ./air { Cloud, Source, drift, smell, uncork }
 import ./host { Agenda, Mind, Reaction, react }
 import ./language { Phrase, meaning }
-import ./room { Casement, Spot, Windows }
+import ./room { Casement, Spot, Windows, nearest_on_rug, stride }
 import ./scents { Mix, Scent }
 
 pub type Move = say(Mix) | wait | walk(Spot) | swing(Casement)
@@ -11,6 +11,11 @@ pub Move is Json
 
 // The room as it is between two turns.
 pub data Situation { guest: Spot, windows: Windows, air: List<Cloud>, mind: Mind }
+
+// A stride in a direction, where (1, 0) is toward the host.
+pub fn Situation.step(self, across: Int, along: Int) -> Move {
+  :walk(nearest_on_rug(@guest.x + across * stride, @guest.y + along * stride))
+}
 
 // `air` is the air at the moment of the sniff, before the host's answer has joined it.
 pub type Turn {
