@@ -93,6 +93,7 @@ pub fn play(move: Move) {
     sound.pop(bottles)
   }
 
+  @wants_hint = false
   @turn_began = Clock.monotonic()
   if @is_rehearsing { keep_in_tab() } else { save() }
   tell_after_drift()
@@ -176,6 +177,12 @@ pub fn take_back() {
   cut_to(none)
 }
 
+// A hint stays until the guest moves or takes a turn back.
+pub var wants_hint = false
+pub live can_hint = @is_rehearsing and @visit.ending() is none
+
+pub fn ask_for_hint() { @wants_hint = @can_hint }
+
 pub fn stop_rehearsing() {
   @sitting.stop_rehearsing()
   keep_in_tab()
@@ -186,6 +193,7 @@ pub fn stop_rehearsing() {
 fn cut_to(turn: Int?) {
   tell_after_drift.stop()
   @recalled = turn
+  @wants_hint = false
   @told = @shown
   @turn_began = Clock.monotonic() - 1m
   @sheet = none

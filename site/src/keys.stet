@@ -13,6 +13,7 @@ pub type Shortcut =
   | open(game.Sheet)
   | look(Int)
   | take_back
+  | hint
 
 fn command(id: Shortcut, label: Str, keys: shortcuts.Keys) -> shortcuts.Command<Shortcut> {
   shortcuts.Command { id, label, keys }
@@ -44,6 +45,7 @@ pub live looking_commands: List<shortcuts.Command<Shortcut>> = [
 
 pub live rehearsing_commands: List<shortcuts.Command<Shortcut>> = [
   command(:take_back, "Take back", "z"),
+  command(:hint, "Hint", "h"),
 ]
 
 live available = if game.recalled is not none {
@@ -69,5 +71,6 @@ pub fn press(key: KeyEvent) {
     :open(sheet) => game.open_sheet(sheet)
     :look(by) => game.look(by)
     :take_back => game.take_back()
+    :hint => game.ask_for_hint()
   }
 }

@@ -3,7 +3,7 @@ import ./rules/air { Source, sources }
 import ./rules/host { Feeling }
 import ./rules/language { Phrase }
 import ./rules/scents { Mix, Scent }
-import ./rules/turn { Turn }
+import ./rules/turn { Move, Situation, Turn }
 import ./rules/visit { Visit }
 
 pub fn quoted(phrase: Phrase) -> Text { "“{phrase.words}”" }
@@ -24,6 +24,18 @@ fn walk_words(turn: Turn) -> Str {
   along = turn.after.guest.y - turn.before.guest.y
   if across.abs() < along.abs() { return "stepped aside" }
   if across > 0 { "stepped closer" } else { "stepped back" }
+}
+
+// What a move that's yet to be made is called, which is what its button or its key is called.
+pub fn move_name(room: Situation, move: Move) -> Text {
+  match move {
+    :say(_) => "Uncork"
+    :wait => "Wait"
+    :walk(_) if move == room.step(-1, 0) => "Step back"
+    :walk(_) => "Step closer"
+    :swing(window) if room.windows.is_open(window) => "Shut {window.name} window"
+    :swing(window) => "Open {window.name} window"
+  }
 }
 
 pub table mood(feeling: Feeling) -> Str {

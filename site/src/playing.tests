@@ -75,3 +75,12 @@ pub fn ticked_phrases(tab: BrowserTab) -> List<Text> {
   tab.press("escape")
   ticked
 }
+
+// Asks for a hint, makes the move that it names by the tray's buttons, and returns its words.
+pub fn follow_hint(tab: BrowserTab) -> Text {
+  tab.click("Hint")
+  hint = tab.texts(css(".hint")).join(" ")
+  move = hint.cut_text(": ").1 else panic("the hint names no move")
+  if move.strip_prefix("Uncork ") is some(bottles) { say(tab, bottles) } else { take_turn(tab, move) }
+  hint
+}

@@ -1,4 +1,8 @@
-.aids { display: flex; gap: 8px; align-items: center; justify-content: end }
+.aids { display: flex; gap: 8px; align-items: center }
+.aids button { flex: none; min-height: 44px }
+.hint { flex: 1; display: grid; margin: 0; line-height: 1.2 }
+.hint :global(.chips) { white-space: normal }
+small { color: var(--imagined); font-size: 0.8rem }
 
 /* It keeps room for the longest phrase, so that the buttons don't jump as bottles are picked up. */
 .forecast {
@@ -13,7 +17,6 @@
   line-height: 1.2;
 }
 
-.forecast small { color: var(--imagined); font-size: 0.8rem }
 .forecast > span { grid-area: 2 / 1 / 3 / 3; font-size: 1.05rem }
 .forecast b { font-size: 0.85rem }
 .gain { color: var(--good) }

@@ -2,8 +2,9 @@
 import icons { Icon }
 import ../game
 import ../narration { signed }
+import ../rules/hints { hint_for }
 import ../rules/turn { Move }
-import ./words { Saying }
+import ./words { NextMove, Saying }
 
 pub view RehearsalBadge() {
   <p class="rehearsal"><Icon name={icons.cloud}/>"Rehearsal"</p>
@@ -44,5 +45,23 @@ pub view Forecast() {
 pub view Aids() {
   <div class="aids">
     <TakeBack/>
+    <button disabled={not game.can_hint} on.click={game.ask_for_hint()}>
+      <Icon name={icons.lightbulb}/>
+      "Hint"
+    </button>
+    <p class="hint" aria-live="polite">
+      if game.wants_hint { <Hint/> }
+    </p>
   </div>
+}
+
+view Hint() {
+  if hint_for(game.visit) is some(hint) {
+    <small>
+      if hint.aim == :point { "Toward your point: " } else { "For trust: " }
+    </small>
+    <span><NextMove room={game.visit.now()} move={hint.run.first}/></span>
+  } else {
+    "Nothing helps within two moves."
+  }
 }

@@ -1,7 +1,7 @@
 import test_tabs { BrowserTab, css, role, wait }
 import ../playing {
-  choose_errand, fail_at_jam, look_back, open_game, rehearse_from, say, standing, take_turn,
-  ticked_phrases,
+  choose_errand, fail_at_jam, follow_hint, look_back, open_game, rehearse_from, say, standing,
+  take_turn, ticked_phrases,
 }
 import ../reading { expect_forecast, expect_page_to_tell, expect_transcripts }
 import ../rules/model { Game }
@@ -18,6 +18,11 @@ fn is_rehearsing(tab: BrowserTab) -> Bool { tab.texts(css(".stage .rehearsal")) 
 
 fn forecast(tab: BrowserTab) -> Text { tab.texts(css(".forecast")).join(" ") }
 
+fn hint(tab: BrowserTab) -> Text {
+  tab.press("h")
+  tab.texts(css(".hint")).join(" ")
+}
+
 test "a rehearsal can be taken back from its ending to the opening, and the real visit stays" {
   set_time_limit(120s)
   tab = open_game()
@@ -30,6 +35,7 @@ test "a rehearsal can be taken back from its ending to the opening, and the real
   tab.click("Rehearse from here")
   expect is_rehearsing(tab) and not tab.is_visible("Say goodbye")
   expect forecast(tab) == "Forecast if you wait: “No gift for you.” you gift not trust −1"
+  expect hint(tab) == "For trust: Open right window"
   take_turn(tab, "Wait")
   wait(2s)
   expect tab.texts(css("dialog h2")) == ["Shown the door"]
@@ -77,6 +83,7 @@ test "an errand's card drops a rehearsal at once, even its own card" {
   tab.click("Say goodbye")
   rehearse_from(tab, 2)
   expect standing(tab) == ["28 turns left", "A Social Call", "Trust 10"]
+  expect hint(tab) == "Nothing helps within two moves."
   choose_errand(tab, "A Social Call")
   expect tab.count(css("dialog")) == 0 and not is_rehearsing(tab)
   tab.reload()
@@ -157,4 +164,58 @@ test "the forecast is for the bottles in hand, or for waiting, and doesn't wait 
 
   for key in "25zzz".chars { tab.press("{key}") }
   expect forecast(tab) == "Forecast if you wait: Osmund smells nothing. trust unchanged"
+}
+
+test "four hints put the failed jam right, which earns no seal and ticks no phrase" {
+  set_time_limit(120s)
+  tab = open_game()
+  fail_at_jam(tab)
+  rehearse_from(tab, 2)
+  for move in ["Open left window", "Uncork me not", "Uncork you me", "Uncork me gift"] {
+    expect follow_hint(tab) == "Toward your point: {move}"
+  }
+
+  wait(2s)
+  rehearsed = modeled(:jam, "closer, gift danger, left window, me not, you me, me gift")
+  expect rehearsed.ending() == "agreed" and rehearsed.trust == 7
+  expect_page_to_tell(tab, rehearsed, rehearsed)
+  expect_transcripts(tab, rehearsed, is_rehearsal: true)
+  expect tab.is_visible("A rehearsal earns no seals.")
+  tab.press("escape")
+  expect ticked_phrases(tab) == ["“The gift is poison.”", "“Please don't poison me.”"]
+  tab.click("Errands")
+  expect tab.count(css(".errand-jam .seal")) == 3 and tab.count(css(".earned")) == 0
+}
+
+test "hints lead through The Lost Bottle from its opening" {
+  set_time_limit(120s)
+  tab = open_game()
+  choose_errand(tab, "The Lost Bottle")
+  tab.click("Wait")
+  tab.click("Say goodbye")
+  rehearse_from(tab, 0)
+  expect List.filled_by(5, _ => follow_hint(tab)) == [
+    "Toward your point: Uncork me gift",
+    "Toward your point: Wait",
+    "For trust: Uncork danger",
+    "Toward your point: Uncork danger",
+    "Toward your point: Open left window",
+  ]
+  wait(2s)
+  expect tab.texts(css("dialog h2")) == ["An understanding"] and tab.count(css(".line.host")) == 5
+  expect tab.texts(css(".standing")) == ["Trust 7 needs 5 to agree"]
+}
+
+test "a hint makes no move, and stays until a move is made or taken back" {
+  tab = open_game()
+  fail_at_jam(tab)
+  rehearse_from(tab, 2)
+  var is_shown = List<Bool>()
+  for key in "h1wzhz".chars {
+    tab.press("{key}")
+    is_shown.push(tab.has_text(css(".aids"), "Toward your point"))
+    if key == 'h' { expect standing(tab)[0] == "18 turns left" }
+  }
+
+  expect is_shown == [true, true, false, false, true, false]
 }

@@ -1,7 +1,8 @@
 // How scents and phrases are written, wherever they appear.
-import ../narration { Slip, quoted }
+import ../narration { Slip, move_name, quoted }
 import ../rules/language { Phrase, meaning }
 import ../rules/scents { Mix, Scent }
+import ../rules/turn { Move, Situation }
 
 pub view Chip(scent: Scent) {
   <span class="chip scent-{scent.name}">{scent.word()}</span>
@@ -25,6 +26,12 @@ pub view Saying(mix: Mix) {
   <Quote phrase={meaning(mix)}/>
   " "
   <Chips mix={mix}/>
+}
+
+// A move that could be made in that room.
+pub view NextMove(room: Situation, move: Move) {
+  {move_name(room, move)}
+  if move is :say(mix) { " " <Chips mix={mix}/> }
 }
 
 pub view Slips(slips: List<Slip>) {
