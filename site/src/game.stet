@@ -122,10 +122,10 @@ pub fn leave() {
   open_sheet(:transcripts)
 }
 
-// This is the only way to another visit, and one that's under way gets its transcripts first.
+// A visit that's under way gets its transcripts before another begins.
 pub fn choose(errand: Errand) {
   if not @is_under_way {
-    begin(errand)
+    begin(Sitting(errand))
   } else if errand == @visit.errand {
     close_sheet()
   } else {
@@ -134,8 +134,20 @@ pub fn choose(errand: Errand) {
   }
 }
 
-fn begin(errand: Errand) {
-  @sitting = Sitting(errand)
+pub live can_try_for_real = @sitting.can_try_for_real()
+
+pub fn try_for_real() {
+  if @can_try_for_real { begin(@sitting.for_real()) }
+}
+
+pub live next_in_crib = @sitting.crib.first()
+
+pub fn follow_crib() {
+  if @next_in_crib is some(move) { play(move) }
+}
+
+fn begin(take fresh: Sitting) {
+  @sitting = fresh
   save()
   @hand = Mix {}
   @picked = none

@@ -14,6 +14,7 @@ pub type Shortcut =
   | look(Int)
   | take_back
   | hint
+  | crib
 
 fn command(id: Shortcut, label: Str, keys: shortcuts.Keys) -> shortcuts.Command<Shortcut> {
   shortcuts.Command { id, label, keys }
@@ -48,10 +49,14 @@ pub live rehearsing_commands: List<shortcuts.Command<Shortcut>> = [
   command(:hint, "Hint", "h"),
 ]
 
+pub live crib_commands: List<shortcuts.Command<Shortcut>> = [command(:crib, "Follow my crib", "c")]
+
 live available = if game.recalled is not none {
   @looking_commands + @commands
 } else if game.is_rehearsing {
   @rehearsing_commands + @commands
+} else if game.next_in_crib is not none {
+  @crib_commands + @commands
 } else {
   @commands
 }
@@ -72,5 +77,6 @@ pub fn press(key: KeyEvent) {
     :look(by) => game.look(by)
     :take_back => game.take_back()
     :hint => game.ask_for_hint()
+    :crib => game.follow_crib()
   }
 }

@@ -31,8 +31,11 @@ pub fn move_name(room: Situation, move: Move) -> Text {
   match move {
     :say(_) => "Uncork"
     :wait => "Wait"
-    :walk(_) if move == room.step(-1, 0) => "Step back"
-    :walk(_) => "Step closer"
+    :walk(_) if room.is_same_move(move, room.step(-1, 0)) => "Step back"
+    :walk(_) if room.is_same_move(move, room.step(1, 0)) => "Step closer"
+    :walk(_) if room.is_same_move(move, room.step(0, -1)) => "Step toward the windows"
+    :walk(_) if room.is_same_move(move, room.step(0, 1)) => "Step away from the windows"
+    :walk(_) => "Walk to the spot that I clicked"
     :swing(window) if room.windows.is_open(window) => "Shut {window.name} window"
     :swing(window) => "Open {window.name} window"
   }

@@ -84,3 +84,14 @@ pub fn follow_hint(tab: BrowserTab) -> Text {
   if move.strip_prefix("Uncork ") is some(bottles) { say(tab, bottles) } else { take_turn(tab, move) }
   hint
 }
+
+pub fn point_on_stage(tab: BrowserTab, x: F64, y: F64) {
+  tab.point_at(css("canvas"), x * stage_scale(tab), y * stage_scale(tab))
+}
+
+pub fn click_stage(tab: BrowserTab, x: F64, y: F64) {
+  point_on_stage(tab, x, y)
+  tab.pointer_down()
+  tab.pointer_up()
+  wait(2s)
+}

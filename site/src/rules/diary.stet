@@ -61,12 +61,13 @@ pub fn Diary.has_smelled(self, phrase: Phrase) -> Bool {
 }
 
 // Only the moves are saved, so a transcript can't come from anywhere but the rules. Only a tab's
-// own bookmark has a rehearsal.
+// own bookmark has a rehearsal or a crib.
 pub data Bookmark {
   errand: Errand = :sugar,
   moves: List<Move> = [],
   has_left: Bool = false,
   rehearsal: List<Move>? = none,
+  crib: List<Move> = [],
 }
 
 pub Bookmark is Json

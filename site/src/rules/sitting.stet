@@ -4,7 +4,13 @@ import ./errands { Errand }
 import ./turn { Move }
 import ./visit { Visit, replay }
 
-pub type Sitting { pub readonly real: Visit, pub readonly rehearsal: Visit? }
+// `crib` has the moves of a rehearsal that are still to be made for real.
+pub type Sitting {
+  pub readonly real: Visit,
+  pub readonly rehearsal: Visit? = none,
+  pub readonly crib: List<Move> = [],
+}
+  claim @rehearsal is none or @crib.is_empty()
   // There are always real transcripts to go back to, and a rehearsal has no goodbye.
   claim if @rehearsal is some(rehearsal) {
     @real.ending() is not none and rehearsal.errand == @real.errand and not rehearsal.has_left
@@ -12,8 +18,9 @@ pub type Sitting { pub readonly real: Visit, pub readonly rehearsal: Visit? }
 
 pub fn Sitting.new(errand: Errand) -> Sitting {
   claim result.real.errand == errand and result.real.turns.is_empty() and result.rehearsal is none
+  claim result.crib.is_empty()
 
-  Sitting { real: Visit(errand), rehearsal: none }
+  Sitting { real: Visit(errand) }
 }
 
 // The visit that the guest's moves go to.
@@ -29,14 +36,24 @@ pub fn Sitting.play(edit self, move: Move) -> Bool {
   claim (@rehearsal is none) == (old @rehearsal is none)
   claim if @rehearsal is not none { @real == old @real }
 
+  // The crib's next move uses that move up, any other discards it, and a refused one does neither.
+  spec crib = old @crib
+  spec is_followed = crib.first() is some(next) and (old @real).now().is_same_move(next, move)
+  claim @crib == if not result { crib } else if is_followed { crib[1..] } else { [] }
+
   if edit @rehearsal is some(rehearsal) { return rehearsal.play(move) }
-  @real.play(move)
+  follows_crib = @crib.first() is some(next) and @real.now().is_same_move(next, move)
+  if not @real.play(move) { return false }
+  if follows_crib { _ = @crib.remove(0) } else { @crib.clear() }
+  true
 }
 
 pub fn Sitting.leave(edit self) {
   claim if old @rehearsal is not none { self == old self }
 
-  if @rehearsal is none { @real.leave() }
+  if @rehearsal is not none { return }
+  @real.leave()
+  @crib.clear()
 }
 
 // A visit that has ended can be rehearsed from wherever the guest could still have moved.
@@ -52,6 +69,7 @@ pub fn Sitting.rehearse(edit self, turn: Int) {
     and rehearsal.turns == (old self).current().turns[..turn]
     and rehearsal.ending() is none
 
+  @crib.clear()
   @rehearsal = @current().up_to(turn)
 }
 
@@ -74,12 +92,23 @@ pub fn Sitting.stop_rehearsing(edit self) {
   @rehearsal = none
 }
 
+pub fn Sitting.can_try_for_real(self) -> Bool { @rehearsal?.ending() == :agreed }
+
+// A new visit on the same errand, with all the rehearsal's moves as its crib.
+pub fn Sitting.for_real(self) -> Sitting {
+  require @can_try_for_real()
+  claim result.real == Visit(@real.errand) and result.rehearsal is none
+  claim result.crib == @current().moves()
+
+  Sitting { real: Visit(@real.errand), crib: @current().moves() }
+}
+
 pub fn Sitting.bookmark(self) -> Bookmark {
-  Bookmark { ..Bookmark.of(@real), rehearsal: @rehearsal.map(visit => visit.moves()) }
+  Bookmark { ..Bookmark.of(@real), rehearsal: @rehearsal.map(visit => visit.moves()), crib: @crib }
 }
 
 pub fn Sitting.resume(bookmark: Bookmark) -> Sitting {
   real = bookmark.resume()
-  if real.ending() is none { return Sitting { real, rehearsal: none } }
+  if real.ending() is none { return Sitting { real, crib: bookmark.crib } }
   Sitting { real, rehearsal: bookmark.rehearsal.map(moves => replay(real.errand, moves)) }
 }

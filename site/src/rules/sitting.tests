@@ -1,6 +1,7 @@
 import json
 import random
 import ./model { Game }
+import ./room { Spot }
 import ./scripts { move_named }
 import ./whole_visits { compare, some_move }
 
@@ -71,4 +72,42 @@ test "a rehearsal goes as the same moves do in the plain model, whatever is take
   }
 
   expect reopened(sitting) == sitting
+}
+
+// The rehearsal's first move is a click far along the rug, of which a stride is walked.
+fn cribbed() -> Sitting {
+  var sitting = failed_jam()
+  sitting.rehearse(2)
+  for name in ["left window", "me not", "you me", "me gift"] {
+    expect not sitting.can_try_for_real() and sitting.play(move_named(name))
+  }
+
+  sitting.for_real()
+}
+
+test "a crib has all the rehearsal's moves, and following it ends in the same agreement" {
+  var sitting = cribbed()
+  expect sitting.real == Visit(:jam) and sitting.crib.size == 6
+  while sitting.crib.first() is some(move) {
+    expect sitting.play(copy move)
+    sitting = reopened(sitting)
+  }
+
+  expect sitting.real.ending() == :agreed and not sitting.can_try_for_real()
+}
+
+fn crib_left_after(move: Move) -> Int {
+  var sitting = cribbed()
+  _ = sitting.play(move)
+  sitting.crib.size
+}
+
+test "a crib outlasts a walk to the same spot and a refused move, but no other move or a goodbye" {
+  expect crib_left_after(:walk(Spot { x: 560, y: 230 })) == 5
+  expect crib_left_after(:walk(Spot { x: 559, y: 230 })) == 0
+  expect crib_left_after(:wait) == 0
+  expect crib_left_after(move_named("you me gift danger")) == 6
+  var sitting = cribbed()
+  sitting.leave()
+  expect sitting.crib.is_empty()
 }

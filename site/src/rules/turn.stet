@@ -17,6 +17,15 @@ pub fn Situation.step(self, across: Int, along: Int) -> Move {
   :walk(nearest_on_rug(@guest.x + across * stride, @guest.y + along * stride))
 }
 
+// Two walks are the same move if they end on the same spot, wherever each was aimed.
+pub fn Situation.is_same_move(self, first: Move, second: Move) -> Bool {
+  if first is :walk(one) and second is :walk(other) {
+    return @guest.walked_toward(one) == @guest.walked_toward(other)
+  }
+
+  first == second
+}
+
 // `air` is the air at the moment of the sniff, before the host's answer has joined it.
 pub type Turn {
   pub readonly number: Int,

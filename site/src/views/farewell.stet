@@ -119,9 +119,12 @@ pub view Onward() {
     game.picked
   }
 
-  <button class.primary={@next is none} on.click={game.choose(game.visit.errand)}>
+  <button class.primary={@next is none and not game.can_try_for_real} on.click={game.choose(game.visit.errand)}>
     "Try again"
   </button>
+  if game.can_try_for_real {
+    <button class="primary" on.click={game.try_for_real()}>"Try it for real"</button>
+  }
   if @next is some(errand) {
     <button class="primary" on.click={game.choose(errand)}>"Next: {errand.title}"</button>
   }

@@ -1,18 +1,7 @@
 import test_tabs { BrowserTab, css, wait }
-import ../playing { color_on_stage, open_game, rehearse_from, say, stage_scale }
+import ../playing { click_stage, color_on_stage, open_game, point_on_stage, rehearse_from, say }
 
 with test_tabs
-
-fn point_on_stage(tab: BrowserTab, x: F64, y: F64) {
-  tab.point_at(css("canvas"), x * stage_scale(tab), y * stage_scale(tab))
-}
-
-fn click_stage(tab: BrowserTab, x: F64, y: F64) {
-  point_on_stage(tab, x, y)
-  tab.pointer_down()
-  tab.pointer_up()
-  wait(2s)
-}
 
 test "clicking a window opens it, and clicking the wall costs nothing" {
   tab = open_game()

@@ -49,6 +49,9 @@
 .pauses { grid-column: 1 / -1; display: flex; flex-wrap: wrap; gap: 8px }
 .pauses button { flex: 1 1 auto; padding-inline: 6px; white-space: nowrap }
 
+.crib { grid-column: 1 / -1; min-height: 44px; border: 1px dashed var(--imagined); white-space: normal }
+.crib b { color: var(--imagined) }
+
 .tray.afterward { grid-template-columns: 1fr; place-content: center; justify-items: center; min-height: 182px }
 .afterward p { margin: 0; color: var(--candle); font-size: 1.7rem }
 .afterward .row { justify-content: center }

@@ -10,7 +10,7 @@ import ../transcripts { headline }
 import ./farewell { Onward }
 import ./looking_back { LookingBack }
 import ./rehearsal { Aids, Forecast, TakeBack }
-import ./words { Quote, Saying }
+import ./words { NextMove, Quote, Saying }
 
 pub view Tray() {
   if game.recalled is some(turn) {
@@ -35,6 +35,7 @@ view Afterward(ending: Ending) {
 
 view Controls() {
   <section class="tray" aria-label="Your turn">
+    if game.next_in_crib is some(move) { <Crib move={move}/> }
     <div class="bottles">
       for scent in Scent.all { <Bottle scent={scent}/> }
     </div>
@@ -63,6 +64,13 @@ view Controls() {
     if game.is_rehearsing { <Aids/> }
     <Pauses/>
   </section>
+}
+
+view Crib(move: Move) {
+  <button class="crib" aria-live="polite" on.click={game.follow_crib()}>
+    <Icon name={icons.notebook_pen}/>
+    <span>"Follow my crib: " <b><NextMove room={game.visit.now()} move={move}/></b></span>
+  </button>
 }
 
 // It keeps the next point beside the bottles, since on a phone the errand is out of sight.
