@@ -11,12 +11,21 @@ import ./words { Saying }
 pub view Help() {
   <dialog.Dialog class="folio" aria-label="How to play" on.close={game.close_sheet()}>
     <h2 tabindex="-1" autofocus>"How to be understood"</h2>
-    <div class="help">
+    <div class="help" role="region" aria-label="The rules and the keys" tabindex="0">
       <div>
         <Example/>
         <Rules/>
+        <GoingOver/>
       </div>
-      <shortcuts.Sheet commands={keys.commands} class="keys"/>
+      <div class="keys">
+        <shortcuts.Sheet commands={keys.commands}/>
+        <h3>"While looking back"</h3>
+        <shortcuts.Sheet commands={keys.looking_commands}/>
+        <h3>"In a rehearsal"</h3>
+        <shortcuts.Sheet commands={keys.rehearsing_commands}/>
+        <h3>"With a crib"</h3>
+        <shortcuts.Sheet commands={keys.crib_commands}/>
+      </div>
     </div>
     <footer><button on.click={game.close_sheet()}>"Close"</button></footer>
   </dialog.Dialog>
@@ -49,5 +58,25 @@ view Rules() {
   <p>
     <b>"Get your points across before the candle goes out. "</b>
     "Osmund only agrees to the last one if it trusts you enough, and shows you out if its trust reaches 0."
+  </p>
+}
+
+view GoingOver() {
+  <h3>"Going over a visit"</h3>
+  <p>
+    <b>"Look back. "</b>
+    "Each turn in the transcripts has “Look back”, which shows the room and the gauges as they were after it. “Earlier” and “Later” step between the opening and the last turn."
+  </p>
+  <p>
+    <b>"Rehearse what you should have said. "</b>
+    "Wherever you could still have moved, “Rehearse from here” lets you play on in your imagination, with the candle that was left. Osmund behaves just as it really would, but you earn no seals and tick no phrases. “Stop rehearsing” returns to the real transcripts, and an errand's card or “Try again” begins a real visit."
+  </p>
+  <p>
+    <b>"A rehearsal has three aids. "</b>
+    "“Take back” undoes a turn, even the one that ended it. The forecast gives Osmund's next sniff and its change in trust, for the bottles in your hand, or for waiting if you hold none. “Hint” looks two moves ahead, and names a move toward your next point, or else one for trust."
+  </p>
+  <p>
+    <b>"Then do it for real. "</b>
+    "Once Osmund agrees in a rehearsal, “Try it for real” begins the errand with those moves as your crib. “Follow my crib” makes the next one, or you can make it by hand. Any other move discards the crib. The visit earns seals as usual."
   </p>
 }
