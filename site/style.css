@@ -64,7 +64,7 @@ h1 em { color: var(--candle) }
 
 .stage { position: relative; container-type: inline-size }
 .stage canvas { display: block; width: 100%; aspect-ratio: 1080 / 560; border-radius: 14px }
-.stage > .rehearsal { position: absolute; top: 6px; left: 6px; box-shadow: 0 0 0 2px var(--night); pointer-events: none }
+.stage > .rehearsal { position: absolute; top: calc(100cqw * 560 / 1080 - 31px); left: 6px; box-shadow: 0 0 0 2px var(--night); pointer-events: none }
 @container (min-width: 620px) { .stage > .rehearsal { top: 15cqw; left: 10px } }
 .clickable { cursor: pointer }
 
@@ -95,7 +95,9 @@ dialog.folio > footer { display: flex; flex-wrap: wrap; justify-content: end; ga
 
 /* The room gives up width on a low screen, so that the bottles stay in view. */
 @media (min-width: 1001px) {
-  .page { max-width: clamp(1160px, (100dvh - 270px) * 1080 / 560 + 374px, 1720px) }
+  .page { --below-room: 270px }
+  .page.aided { --below-room: 344px }
+  .page { max-width: clamp(1160px, (100dvh - var(--below-room)) * 1080 / 560 + 374px, 1720px) }
 }
 
 @media (max-width: 1000px) {

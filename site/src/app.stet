@@ -16,7 +16,17 @@ import ./views/tray { Tray }
 with Loudspeaker = WebAudio {}
 
 view Page() {
-  <div id="top" class="page dark" on.keydown={keys.press(event)}>
+  live is_looking_back = game.recalled is not none
+
+  // On a phone, a look back or a rehearsal may be begun from far below the room.
+  task show_room {
+    run while @is_looking_back or game.is_rehearsing
+    restart on @is_looking_back
+
+    Window.scroll_to("top")
+  }
+
+  <div id="top" class="page dark" class.aided={game.is_rehearsing or game.next_in_crib is not none} on.keydown={keys.press(event)}>
     <header>
       <h1>"Still Hanging " <em>"in the Air"</em></h1>
       <SheetButton sheet={:errands} label="Errands"><Icon name={icons.scroll_text}/></SheetButton>

@@ -1,4 +1,4 @@
-import test_tabs { css, wait }
+import test_tabs { BrowserTab, css, wait }
 import ./playing { open_game }
 
 with test_tabs
@@ -43,4 +43,36 @@ test "the keys can't pick up a fourth bottle" {
   tab = open_game()
   for key in ["1", "2", "3", "4"] { tab.press(key) }
   expect tab.texts(css(".meaning .quote")) == ["“Let's trade.”"]
+}
+
+// Presses Tab until that button has the focus, and then Enter.
+fn tab_to(tab: BrowserTab, label: Str, within: Int) {
+  for _ in 0..within {
+    tab.press("tab")
+    if tab.count(css("button:focus")) == 1 and tab.name_of(css("button:focus")) == label { break }
+  }
+
+  expect tab.name_of(css("button:focus")) == label
+  tab.press("enter")
+}
+
+test "a visit can be looked back at, rehearsed and done for real by keys alone" {
+  set_time_limit(120s)
+  tab = open_game()
+  for key in "124u".chars { tab.press("{key}") }
+  wait(4s)
+  tab_to(tab, "Look back at turn 1", 2)
+  tab.press("left")
+  tab_to(tab, "Rehearse from here", 3)
+
+  // The keys still work once the button that has the focus is off.
+  tab.press("w")
+  tab_to(tab, "Take back", 12)
+  expect tab.is_disabled("Take back")
+  for key in "h12u13uw2u".chars { tab.press("{key}") }
+  wait(4s)
+  tab_to(tab, "Try it for real", 10)
+  for _ in 0..4 { tab.press("c") }
+  wait(4s)
+  expect tab.texts(css("dialog .earned")) == ["Earned: Agreed", "Earned: Within 5 turns"]
 }

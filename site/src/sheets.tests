@@ -1,7 +1,7 @@
 // What holds for every sheet that opens in front of the room.
 import test_tabs { BrowserTab, css, wait }
 import ./game { Sheet }
-import ./playing { borrow_sugar, choose_errand, open_game, say }
+import ./playing { borrow_sugar, choose_errand, open_game, rehearse_from, say }
 import ./reading { expect_page_to_tell, expect_transcripts }
 import ./rules/errands { Errand }
 import ./rules/model { Game }
@@ -79,6 +79,17 @@ test "on any screen, a sheet has a third of the height to be read in, and its bu
     expect_room_to_read(tab)
     tab.press("escape")
   }
+}
+
+test "a rehearsal's transcripts have room to be read too, with their extra buttons" {
+  set_time_limit(120s)
+  tab = open_game()
+  tab.click("Wait")
+  tab.click("Say goodbye")
+  rehearse_from(tab, 0)
+  borrow_sugar(tab)
+  expect tab.count(css("dialog > footer > button")) == 5
+  expect_room_to_read(tab)
 }
 
 // How far a visit has got as the list of errands is opened.

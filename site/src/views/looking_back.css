@@ -1,4 +1,4 @@
-.looking-back { display: grid; place-content: center; gap: 14px; min-height: 182px; padding: 8px; border-radius: 14px; outline: none; background: var(--panel) }
+.looking-back { display: grid; grid-template-columns: minmax(0, 26rem); place-content: center; gap: 14px; min-height: 182px; padding: 8px; border-radius: 14px; outline: none; background: var(--panel) }
 button { min-height: 44px }
 
 .stepper { display: grid; grid-template-columns: 1fr auto 1fr; gap: 8px; align-items: center }
@@ -10,6 +10,6 @@ button { min-height: 44px }
 
 /* The gauges are below the room here, so the buttons stay in reach of both. */
 @media (max-width: 1000px) {
-  .looking-back { position: sticky; top: 0; bottom: 0; z-index: 1; grid-template-columns: minmax(0, 28rem); gap: 6px; min-height: 0; box-shadow: 0 0 0 4px var(--night) }
+  .looking-back { position: sticky; top: 0; bottom: 0; z-index: 1; gap: 6px; min-height: 0; box-shadow: 0 0 0 4px var(--night) }
   button { padding-inline: 6px; white-space: normal }
 }

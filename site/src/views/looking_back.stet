@@ -3,9 +3,6 @@ import icons { Icon }
 import ../game
 
 pub view LookingBack(turn: Int) {
-  // On a phone, the transcripts may have been opened from far below the room.
-  task show_room { Window.scroll_to("top") }
-
   <section class="looking-back" aria-label="Looking back" tabindex="-1" autofocus>
     <div class="stepper">
       <button disabled={not game.can_look(-1)} on.click={game.look(-1)}>

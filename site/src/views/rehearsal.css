@@ -23,3 +23,4 @@ small { color: var(--imagined); font-size: 0.8rem }
 .loss { color: var(--bad) }
 
 @media (min-width: 761px) { .forecast { grid-area: 2 / 1 } }
+@media (max-width: 400px) { .aids :global(svg) { display: none } }

@@ -219,3 +219,23 @@ test "a hint makes no move, and stays until a move is made or taken back" {
 
   expect is_shown == [true, true, false, false, true, false]
 }
+
+test "a rehearsal fits a phone, begins with the room in view, and its buttons stay put" {
+  set_time_limit(120s)
+  tab = open_game()
+  tab.resize(360, 740)
+  fail_at_jam(tab)
+  look_back(tab, 2)
+  tab.hover(css(".levels"))
+  tab.click("Rehearse from here")
+  wait(1s)
+  expect tab.bounding_box(css("canvas")).y >= 0.0
+  buttons = tab.bounding_boxes(css(".tray button"))
+  for key in "h125".chars {
+    tab.press("{key}")
+    expect tab.bounding_boxes(css(".tray button")) == buttons
+    expect not tab.overflows_horizontally(css("html, .forecast, .aids"))
+  }
+
+  expect tab.count(css(".forecast .chip")) == 5
+}
