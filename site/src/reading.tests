@@ -7,6 +7,18 @@ import ./rules/scents { Mix }
 
 // While the air drifts, `told` is the game as it was before the latest move. Otherwise it's `game`.
 pub fn expect_page_to_tell(tab: BrowserTab, game: Game, told: Game) {
+  expect_room_to_tell(tab, game, told)
+  expect tab.texts(css(".turns-left, .afterward .quote")) == [
+    if told.ending() is some(ending) {
+      Text(headline(ending))
+    } else {
+      "{(terms_of(game.errand).turns - game.lines.size).with_noun("turn")} left"
+    },
+  ]
+}
+
+// This leaves out the tray, which a look back doesn't have.
+pub fn expect_room_to_tell(tab: BrowserTab, game: Game, told: Game) {
   expect_captions(tab, game, is_drifting: told.lines.size < game.lines.size)
 
   var levels = List<Text>(), strong = List<Text>()
@@ -23,13 +35,6 @@ pub fn expect_page_to_tell(tab: BrowserTab, game: Game, told: Game) {
   expect tab.texts(css(".standing")) == ["Trust {told.trust}{needs}"]
   expect tab.count(css(".trust .filled")) == told.trust
   expect tab.count(css(".points .done")) == told.points_made
-  expect tab.texts(css(".turns-left, .afterward .quote")) == [
-    if told.ending() is some(ending) {
-      Text(headline(ending))
-    } else {
-      "{(terms.turns - game.lines.size).with_noun("turn")} left"
-    },
-  ]
 }
 
 // `hand` is the bottles that have been picked up.

@@ -2,12 +2,13 @@
 // of the moves in the plain model, so it doesn't depend on what the page thinks was played.
 import random
 import test_tabs { BrowserTab, role, wait }
-import ./playing { choose_errand, open_game }
-import ./reading { expect_page_to_tell, expect_transcripts }
+import ./playing { choose_errand, look_back, open_game }
+import ./reading { expect_forecast, expect_page_to_tell, expect_room_to_tell, expect_transcripts }
 import ./rules/errands { Errand }
 import ./rules/lexicon
 import ./rules/model { Game, scent_words }
 import ./rules/room { Spot }
+import ./rules/scents { Mix }
 import ./rules/scripts { mix_named, perfect_visit }
 import ./rules/turn { Move }
 
@@ -134,4 +135,84 @@ test "the page tells of a guest who's refused, and then thrown out" {
   refusal = "gift danger, closer, wait, wait, me not, left window, wait, wait, me gift"
   game = play_script(open_game(), :jam, "{refusal}, wait, you me danger, you me danger")
   expect game.lines.any(line => line.mood == "unconvinced") and game.ending() == "thrown_out"
+}
+
+// The model has no way to undo, so `games` has the game as it opened, and after each turn.
+fn add_some_move(tab: BrowserTab, edit games: List<Game>, edit dice: random.Rng) {
+  var game = copy games[games.size - 1]
+  move = make_move(tab, game, some_move(game, edit dice), true)
+  if game.play(move) { games.push(game) }
+}
+
+// Starts in the transcripts, reads every turn back from the last, and rehearses from one of them.
+fn go_over(tab: BrowserTab, edit games: List<Game>, edit dice: random.Rng) {
+  look_back(tab, games.size - 1)
+  for game in reverse games {
+    expect_room_to_tell(tab, game, game)
+    expect tab.is_visible("Rehearse from here") == (game.ending() is none)
+    tab.press("left")
+  }
+
+  games.truncate(1 + dice.below(games.size - 1))
+  for _ in 1..games.size { tab.press("right") }
+  tab.click("Rehearse from here")
+}
+
+fn rehearse_at_random(errand: Errand, edit dice: random.Rng, edit taken: Set<Text>) {
+  tab = open_game(browser: errand.name)
+  choose_errand(tab, errand.title)
+  var games: List<Game> = [Game(errand)]
+  while games.size < 5 and games[games.size - 1].ending() is none {
+    add_some_move(tab, edit games, edit dice)
+  }
+
+  real = Game { ..games[games.size - 1], has_left: true }
+  if games[games.size - 1].ending() is none { tab.click("Say goodbye") } else { wait(4s) }
+  shared = (tab.stored(:local, "visit"), tab.stored(:local, "diary"))
+  go_over(tab, edit games, edit dice)
+  for _ in 0..25 {
+    has_ended = games[games.size - 1].ending() is not none
+    step = match dice.below(8) {
+      0..=1 if games.size > 1 => "take back"
+      2 => "reload"
+      else => if has_ended { "go over" } else { "move" }
+    }
+
+    match step {
+      "take back" => {
+        tab.press("z")
+        _ = games.pop()
+      }
+      "reload" => tab.reload()
+      "move" => {
+        add_some_move(tab, edit games, edit dice)
+        wait(1.5s)
+      }
+      else => {
+        tab.click("Read the transcripts")
+        expect_transcripts(tab, games[games.size - 1], is_rehearsal: true)
+        go_over(tab, edit games, edit dice)
+      }
+    }
+
+    taken.add(step)
+    game = games[games.size - 1]
+    expect_page_to_tell(tab, game, game)
+    if game.ending() is none { expect_forecast(tab, game, Mix {}) }
+    expect (tab.stored(:local, "visit"), tab.stored(:local, "diary")) == shared
+  }
+
+  tab.click("Stop rehearsing")
+  expect_transcripts(tab, real)
+  tab.close()
+}
+
+test "the page tells random rehearsals truly, and they change nothing that's real" {
+  set_time_limit(300s)
+  var dice = random.new(1), taken = Set<Text>()
+  for errand in [Errand.sugar, :yesterday, :lost_bottle] {
+    rehearse_at_random(errand, edit dice, edit taken)
+  }
+
+  expect taken.size == 4
 }
