@@ -26,7 +26,12 @@ view Page() {
     Window.scroll_to("top")
   }
 
-  <div id="top" class="page dark" class.aided={game.is_rehearsing or game.next_in_crib is not none} on.keydown={keys.press(event)}>
+  <div
+    id="top"
+    class="page dark"
+    class.aided={game.is_rehearsing or game.next_in_crib is not none}
+    on.keydown={keys.press(event)}
+  >
     <header>
       <h1>"Still Hanging " <em>"in the Air"</em></h1>
       <SheetButton sheet={:errands} label="Errands"><Icon name={icons.scroll_text}/></SheetButton>

@@ -81,7 +81,12 @@ pub fn follow_hint(tab: BrowserTab) -> Text {
   tab.click("Hint")
   hint = tab.texts(css(".hint")).join(" ")
   move = hint.cut_text(": ").1 else panic("the hint names no move")
-  if move.strip_prefix("Uncork ") is some(bottles) { say(tab, bottles) } else { take_turn(tab, move) }
+  if move.strip_prefix("Uncork ") is some(bottles) {
+    say(tab, bottles)
+  } else {
+    take_turn(tab, move)
+  }
+
   hint
 }
 

@@ -45,8 +45,19 @@ spec fn after_run(visit: Visit, run: Run) -> Visit {
   }
 }
 
+spec fn is_foreseen(visit: Visit, run: Run) -> Bool {
+  is_allowed(visit, run) and run.mind == after_run(visit, run).now().mind
+}
+
 // Of the runs that reach the aim, it's the first that ends with the most trust.
 fn best(aim: Aim, now: Mind, runs: [Run]) -> Hint? {
+  claim if result is some(hint) {
+    runs.has(hint.run) and match hint.aim {
+      :point => hint.run.mind.points_made > now.points_made
+      :trust => hint.run.mind.trust > now.trust
+    }
+  }
+
   reaching = runs.filter(run => match aim {
     :point => run.mind.points_made > now.points_made
     :trust => run.mind.trust > now.trust
@@ -56,11 +67,15 @@ fn best(aim: Aim, now: Mind, runs: [Run]) -> Hint? {
 }
 
 fn short_runs(visit: Visit) -> List<Run> {
+  claim every run in result { run.second is none and is_foreseen(visit, run) }
+
   moves_in_order(visit).filter_map(first => visit.forecast(first)
     .map(turn => Run { first, second: none, mind: turn.after.mind }))
 }
 
 fn long_runs(visit: Visit) -> List<Run> {
+  claim every run in result { is_foreseen(visit, run) }
+
   short_runs(visit).flat_map(run => {
     short_runs(visit.after(run.first))
       .map(next => Run { ..run, second: next.first, mind: next.mind })

@@ -214,7 +214,10 @@ pub fn Game.hint(self) -> (Text, List<Move>)? {
 fn Game.hintable_moves(self) -> List<Move> {
   (x, y) = @guest
   pauses: List<Move> = [
-    :wait, :walk(Spot { x: max(x - 180, 0), y }), :walk(Spot { x: x + 180, y }), :swing(:left),
+    :wait,
+    :walk(Spot { x: max(x - 180, 0), y }),
+    :walk(Spot { x: x + 180, y }),
+    :swing(:left),
     :swing(:right),
   ]
   pauses + remarks().map(mix => Move.say(mix))
@@ -222,15 +225,15 @@ fn Game.hintable_moves(self) -> List<Move> {
 
 // Each is written as the first letters of its scents.
 pub fn remarks() -> List<Mix> {
-  "y m g d n ym yg yd yn mg md mn gd gn dn ymg ymd ymn ygd ygn ydn mgd mgn mdn gdn".words().list().map(
-    letters => Mix {
+  "y m g d n ym yg yd yn mg md mn gd gn dn ymg ymd ymn ygd ygn ydn mgd mgn mdn gdn".words()
+    .list()
+    .map(letters => Mix {
       you: letters.has('y'),
       me: letters.has('m'),
       gift: letters.has('g'),
       danger: letters.has('d'),
       denial: letters.has('n'),
-    }
-  )
+    })
 }
 
 pub fn spell(mix: Mix) -> Text {

@@ -69,6 +69,18 @@ pub fn Turn.play(number: Int, before: Situation, move: Move, agenda: Agenda) -> 
   Turn { number, move, before, air, smelled, reaction, after }
 }
 
+// A move that's taken for the crib's own leaves the room just as that one would.
+pub proof fn same_move_same_room(
+  number: Int,
+  room: Situation,
+  one: Move,
+  other: Move,
+  agenda: Agenda,
+) {
+  require room.is_same_move(one, other)
+  claim Turn.play(number, room, one, agenda).after == Turn.play(number, room, other, agenda).after
+}
+
 // The clouds that the guest lets out with a move.
 pub fn remark(number: Int, before: Situation, move: Move) -> List<Cloud> {
   claim every scent: Scent {

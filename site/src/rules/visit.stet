@@ -44,6 +44,7 @@ spec fn is_opening(room: Situation, errand: Errand) -> Bool {
   room.air == errand.leftovers()
     and room.mind == Mind { trust: errand.first_trust, points_made: 0, kindnesses: [] }
     and room.windows == Windows { is_left_open: false, is_right_open: false }
+    and room.guest == Spot { x: 380, y: 230 }
     and room.guest.is_on_rug()
 }
 
@@ -114,6 +115,11 @@ pub fn Visit.allows(self, move: Move) -> Bool {
 // The turn that a move would bring, or none if it isn't allowed.
 pub fn Visit.forecast(self, move: Move) -> Turn? {
   claim (result is none) == not @allows(move)
+  claim if result is some(turn) {
+    turn.after.mind.points_made
+      == turn.before.mind.points_made
+        + (if makes_next_point(turn, @errand.agenda()) { 1 } else { 0 })
+  }
 
   if not @allows(move) { return none }
   Turn.play(@turns.size + 1, @now(), move, @errand.agenda())
@@ -142,6 +148,8 @@ pub fn Visit.play(edit self, move: Move) -> Bool {
 
 // The visit as it would be after a move, which is the same if the move isn't allowed.
 pub fn Visit.after(self, move: Move) -> Visit {
+  claim if @forecast(move) is some(turn) { result.now() == turn.after }
+
   var visit = self
   _ = visit.play(move)
   visit
@@ -186,6 +194,25 @@ pub fn Visit.level_at_nose(self, scent: Scent) -> Int {
 
   if @turns.last() is some(turn) { return level(turn.air, scent, turn.nose()) }
   level(@now().air, scent, @now().mind.spot())
+}
+
+// A visit depends on nothing but its errand and its moves. So a rehearsal goes just as a real visit
+// would, whatever was taken back on the way.
+pub proof fn same_moves_same_visit(one: Visit, other: Visit) {
+  require one.errand == other.errand and one.moves() == other.moves()
+  claim one.turns == other.turns
+  claim if one.has_left == other.has_left { one.ending() == other.ending() }
+
+  prove every i in 0..one.turns.size { one.turns[i] == other.turns[i] } by {
+    same_turn(one, other, i)
+  }
+}
+
+proof fn same_turn(one: Visit, other: Visit, at: Int) {
+  require one.errand == other.errand and one.moves() == other.moves() and 0 <= at < one.turns.size
+  claim one.turns[at] == other.turns[at]
+
+  if at > 0 { same_turn(one, other, at - 1) }
 }
 
 // There's no agreement by accident. The host has smelled each point, after all the ones before it,

@@ -119,7 +119,10 @@ pub view Onward() {
     game.picked
   }
 
-  <button class.primary={@next is none and not game.can_try_for_real} on.click={game.choose(game.visit.errand)}>
+  <button
+    class.primary={@next is none and not game.can_try_for_real}
+    on.click={game.choose(game.visit.errand)}
+  >
     "Try again"
   </button>
   if game.can_try_for_real {
