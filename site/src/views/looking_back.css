@@ -13,3 +13,8 @@ button { min-height: 44px }
   .looking-back { position: sticky; top: 0; bottom: 0; z-index: 1; gap: 6px; min-height: 0; box-shadow: 0 0 0 4px var(--night) }
   button { padding-inline: 6px; white-space: normal }
 }
+
+/* On a phone that's held sideways, two rows would hide half of the room. */
+@media (min-width: 560px) and (max-height: 480px) {
+  .looking-back { grid-template-columns: auto auto; gap: 8px; padding: 4px }
+}
