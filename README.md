@@ -87,6 +87,17 @@ These are **proved** too:
   It adds nothing else, and takes nothing away.
 - Of the clouds that add up to a scent, the one that's put first for blame is the strongest at
   Osmund's nose. Naming it in the transcript is only tested.
+- Beginning a rehearsal, moving in it, taking back and stopping all leave the real visit as it was.
+  That the page records only the real visit in the diary is only tested.
+- A rehearsal begins with just the turns up to there, and a take back drops just the last. Two visits
+  on one errand with the same moves have the same turns, and the same ending but for a goodbye,
+  whether they're real or rehearsed.
+- A move's forecast is the very turn that the move then brings. That the page asks about the bottles
+  in your hand is only tested.
+- A hint's run is allowed, and gets your next point taken or ends with more trust, as the hint says.
+  That it's the best run, and that there's a hint whenever a run would help, are only tested.
+- A crib begins as all the rehearsal's moves. Its next move uses that move up, and any other that's
+  made discards it. A move only counts as the crib's if it leaves the room just as that one would.
 
 The proofs are about calls that return, so they don't rule out a panic, and they stop at the edge of
 site/src/rules. Beyond it, the compiler **checks** that only saving a visit and switching the sound
@@ -104,13 +115,18 @@ These are **only tested**:
   three seals in each errand.
 - The reason that a note gives for each slip. It's compared with the second version's on 700 random
   visits.
+- Which hint is given. It's compared with the second version's at every turn of 21 random visits.
 - Saving: that the page records each turn, that a visit comes back the same, and that the seals and
   the phrasebook last through other errands, reloads and a second tab. Up to three tabs open, play,
-  reload and close at random, and each has to keep its own visit.
+  reload and close at random, and each has to keep its own visit. A rehearsal and a crib last through
+  a reload, and stay in their own tab.
 - Everything that the page shows. The captions, levels and trust are compared with the second
   version after every move of seven random visits and seven scripted ones, and the transcripts at
   their ends. They're compared after clicking about at random too. Other tests read some of the
   canvas's pixels, and cover the keys, the pointer and small screens.
+- Looking back and rehearsing on the page. Three random visits are looked back at and rehearsed, with
+  take backs and reloads. The page is compared with the second version at each step, and the diary and
+  the shared save mustn't change.
 - That Osmund's trunk is inside a scent's thin line just when it smelled that scent. Elsewhere the
   line is an estimate.
 - What an errand's card does, at each stage of a visit.
@@ -134,8 +150,8 @@ that gives the figure. They repeat the rules on purpose, so don't merge them wit
   open then. After a reload they wait behind their button.
 - A visit that's under way, which is one that has a turn and hasn't ended, is never dropped for
   another errand without its transcripts. Its own card just closes the list of errands. Another card
-  says goodbye, and the transcripts lead on to that errand, unless you close them or reload. At other
-  times a card begins its errand at once.
+  says goodbye, and the transcripts lead on to that errand, unless you close them or reload. Looking
+  back or rehearsing doesn't count as closing them. At other times a card begins its errand at once.
 - If an errand's visit earned no seal, its transcripts say "No seals this time." in place of the
   three. A social call's say nothing of seals.
 - Nothing can be unsaid in a real visit, so it has no undo. A move that's made while the air is still
@@ -153,14 +169,19 @@ that gives the figure. They repeat the rules on purpose, so don't merge them wit
   isn't retuned.
 - The keys take whole strides only, though a click can walk to any spot on the rug. Every seal can be
   earned by keys.
-- The phrasebook's ticks, the errands' seals and the controls don't wait for the drift.
+- The phrasebook's ticks, the errands' seals and the controls don't wait for the drift. Nor do the
+  forecast, the hint and the crib, which are about the move that you'd make next.
+- "Rehearse from here" is among the look back's buttons, and starts you with empty hands. Take back
+  leaves the bottles in your hand. A reload puts a hint away.
+- A walk by hand is the crib's move if it ends on the same spot. A move that's refused keeps the crib,
+  and a goodbye or beginning an errand afresh drops it. The C key follows it.
 - Turning Sound off stops any new note, and one that's already ringing dies away.
 
 ## The code
 
 | In site/src | |
 |-|-|
-| rules/ | The language, the air, the host and the visit. It's all whole numbers, with no vars or views. carrying.stet has only proofs. |
+| rules/ | The language, the air, the host, the visit, rehearsals (sitting.stet) and hints. It's all whole numbers, with no vars or views. carrying.stet has only proofs. |
 | picture/ | The canvas. frame.stet turns a visit into a moment to draw, and the rest draw it. |
 | views/ | The markup, each with its styles and page tests. |
 | game.stet | The page's state, and saving. |
