@@ -23,6 +23,28 @@ There are six errands, with three seals each, and a social call with no aim at a
 lists what every mixture means, and "How to play" lists the keys. The browser keeps your seals and
 each tab's visit.
 
+## Calling again tomorrow
+
+When a real visit ends with any cloud of "not" in the room, however faint, the transcripts and the
+tray offer "Call again tomorrow". It's never the main button, and a rehearsal's ending doesn't offer it.
+
+- It begins the same errand afresh, headed "The Bad Jam, the next day" for example. The visit earns
+  seals, ticks phrases and is saved like any other, and you can call again after it, day after day.
+- The air is the errand's usual air, plus every cloud of "not" that was in the room at the end,
+  whoever let it out and on whichever day. Each keeps its place, size and strength, but has stopped
+  travelling. It then spreads, fades and is pulled by a window as any cloud is, and is called
+  yesterday's in its tag and in a note that blames it.
+- "Try again", "Next" and an errand's card begin in the errand's usual air.
+- **"Try it for real" is the one exception to "only this button carries air over".** After a
+  rehearsal of a next day, it begins that same day again, in the air that it opened with. A rehearsal
+  has to give just what the same moves give for real, and in the usual air the crib wouldn't.
+
+These always have to hold:
+
+- The next day begins in the errand's usual air plus just the "not" that you left behind, and nothing
+  else carries over.
+- A next day's visit comes back from a reload just as it was.
+
 ## Going over a visit
 
 - **Looking back.** Each turn in the transcripts has "Look back", which shows the page as it was after
