@@ -41,6 +41,32 @@ pub data Cloud {
   strength: Strength = full_strength,
 }
 
+// A cloud of "not" that has lasted the night. It has no scent, goal or turn of its own, so nothing
+// else can be carried over, even by a save.
+pub data Remnant { speaker: Speaker, center: Spot, radius: Radius, strength: Strength }
+
+// All that the night leaves of the air.
+pub fn remnants(air: [Cloud]) -> List<Remnant> {
+  air.filter(cloud => cloud.scent == :denial).map(cloud => Remnant {
+    speaker: cloud.source.speaker,
+    center: cloud.center,
+    radius: cloud.radius,
+    strength: cloud.strength,
+  })
+}
+
+// It has stopped travelling, since it's already at its goal.
+pub fn Remnant.cloud(self) -> Cloud {
+  Cloud {
+    scent: :denial,
+    source: Source { speaker: @speaker, turn: 0 },
+    center: @center,
+    goal: @center,
+    radius: @radius,
+    strength: @strength,
+  }
+}
+
 // One new cloud for each scent, which will drift to where the listener is standing now.
 pub fn uncork(mix: Mix, source: Source, from: Spot, to: Spot) -> List<Cloud> {
   claim every scent: Scent { mix.has(scent) == result.any(cloud => cloud.scent == scent) }

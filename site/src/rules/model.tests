@@ -92,6 +92,7 @@ pub data Game {
   kindnesses: List<Text> = [],
   lines: List<Line> = [],
   has_left: Bool = false,
+  is_next_day: Bool = false,
 }
 
 pub fn Game.new(errand: Errand) -> Game {
@@ -109,6 +110,18 @@ pub fn Game.new(errand: Errand) -> Game {
 
 fn leftover(scent: Str, at: Place, radius: Int, strength: Int) -> Puff {
   Puff { scent, is_hosts: scent != "not", turn: 0, at, goal: at, radius, strength }
+}
+
+// It's none unless the visit has ended with some "not" in the room.
+pub fn Game.next_day(self) -> Game? {
+  var next = Game { ..Game(@errand), is_next_day: true }, has_any = false
+  for puff in @air {
+    if puff.scent != "not" { continue }
+    next.air.push(Puff { ..puff, turn: 0, goal: puff.at })
+    has_any = true
+  }
+
+  if has_any and @ending() is not none { next } else { none }
 }
 
 pub fn Game.ending(self) -> Text? {

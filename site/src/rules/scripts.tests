@@ -21,10 +21,14 @@ pub fn move_named(name: Str) -> Move {
   }
 }
 
+// "tomorrow" says goodbye, and calls again.
 pub fn played(errand: Errand, script: Str) -> Visit {
   var visit = Visit(errand)
   for name in script.split(',') {
-    if not visit.play(move_named(name.trim())) { panic("the move {name} was refused") }
+    if name.trim() == "tomorrow" {
+      visit.leave()
+      visit = visit.next_day()
+    } else if not visit.play(move_named(name.trim())) { panic("the move {name} was refused") }
   }
 
   visit
@@ -44,6 +48,13 @@ pub table perfect_visit(errand: Errand) -> Str {
 // The same script, in the plain model.
 pub fn modeled(errand: Errand, script: Str) -> Game {
   var game = Game(errand)
-  for name in script.split(',') { expect game.play(move_named(name.trim())) }
+  for name in script.split(',') {
+    if name.trim() == "tomorrow" {
+      game = Game { ..game, has_left: true }.next_day() else panic("there's no next day")
+    } else {
+      expect game.play(move_named(name.trim()))
+    }
+  }
+
   game
 }

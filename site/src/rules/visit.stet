@@ -1,5 +1,5 @@
 // A whole visit, from the door to one of its endings. Its turns are both sides' transcripts.
-import ./air { level, smell, threshold }
+import ./air { Cloud, Remnant, Source, level, remnants, smell, threshold }
 import ./errands { Errand }
 import ./host { Agenda, Mind, react }
 import ./language { meaning }
@@ -12,15 +12,18 @@ pub const most_bottles = 3
 
 pub type Ending = agreed | thrown_out | out_of_time | walked_out
 
+// `carried` is the "not" that's left from the day before, and is empty unless this is a next day.
 pub type Visit {
   pub readonly errand: Errand,
+  pub readonly carried: List<Remnant>,
   pub readonly turns: List<Turn>,
   pub readonly has_left: Bool,
 }
   claim @turns.size <= @errand.turns
   claim every i in 0..@turns.size { @turns[i].number == i + 1 }
-  // The first turn begins in the errand's own air, with its own trust and both windows shut.
-  claim if @turns.first() is some(first) { is_opening(first.before, @errand) }
+  // The first turn begins in the errand's own air and any that was carried over, with the errand's
+  // own trust and both windows shut.
+  claim if @turns.first() is some(first) { is_opening(first.before, @errand, @carried) }
   // Each turn begins with the room that the one before it left, so nothing is tidied away.
   claim every i in 1..@turns.size { @turns[i].before == @turns[i - 1].after }
   // Every line of the host's transcript is what it smelled.
@@ -40,8 +43,8 @@ pub type Visit {
     if turn.move is :say(mix) { can_uncork(mix, @errand) }
   }
 
-spec fn is_opening(room: Situation, errand: Errand) -> Bool {
-  room.air == errand.leftovers()
+spec fn is_opening(room: Situation, errand: Errand, carried: [Remnant]) -> Bool {
+  room.air == errand.leftovers() + carried.map(remnant => remnant.cloud())
     and room.mind == Mind { trust: errand.first_trust, points_made: 0, kindnesses: [] }
     and room.windows == Windows { is_left_open: false, is_right_open: false }
     and room.guest == Spot { x: 380, y: 230 }
@@ -61,20 +64,25 @@ spec fn can_uncork(mix: Mix, errand: Errand) -> Bool {
     and not (errand == :lost_bottle and mix.denial)
 }
 
-pub fn Visit.new(errand: Errand) -> Visit {
+pub fn Visit.new(errand: Errand, carried: List<Remnant> = []) -> Visit {
   claim result.errand == errand and result.turns.is_empty() and result.ending() is none
+  claim result.carried == carried
 
-  Visit { errand, turns: [], has_left: false }
+  Visit { errand, carried, turns: [], has_left: false }
 }
 
 pub fn Visit.now(self) -> Situation {
-  claim if @turns.last() is some(turn) { result == turn.after } else { is_opening(result, @errand) }
+  claim if @turns.last() is some(turn) {
+    result == turn.after
+  } else {
+    is_opening(result, @errand, @carried)
+  }
 
   if @turns.last() is some(turn) { return turn.after }
   Situation {
     guest: Spot { x: 380, y: 230 },
     windows: Windows {},
-    air: @errand.leftovers(),
+    air: @errand.leftovers() + @carried.map(remnant => remnant.cloud()),
     mind: Mind { trust: @errand.first_trust },
   }
 }
@@ -136,7 +144,7 @@ pub fn Visit.play(edit self, move: Move) -> Bool {
   }
 
   claim every i in 0..old @turns.size { @turns[i] == (old @turns)[i] }
-  claim @errand == old @errand and @has_left == old @has_left
+  claim @errand == old @errand and @carried == old @carried and @has_left == old @has_left
 
   // That turn is just the one that was forecast.
   claim if result { @turns.last() == (old self).forecast(move) }
@@ -157,23 +165,38 @@ pub fn Visit.after(self, move: Move) -> Visit {
 
 pub fn Visit.leave(edit self) {
   claim @ending() is not none and @turns == old @turns and @errand == old @errand
+  claim @carried == old @carried
 
   @has_left = true
+}
+
+pub fn Visit.is_next_day(self) -> Bool { not @carried.is_empty() }
+
+pub fn Visit.can_call_again(self) -> Bool {
+  @ending() is not none and @now().air.any(cloud => cloud.scent == :denial)
+}
+
+// The same errand afresh, with the "not" that this visit left in the room.
+pub fn Visit.next_day(self) -> Visit {
+  require @can_call_again()
+
+  Visit(@errand, carried: remnants(@now().air))
 }
 
 // The visit as it was after that many turns, before any goodbye.
 pub fn Visit.up_to(self, count: Int) -> Visit {
   require 0 <= count <= @turns.size
   claim result.errand == @errand and result.turns == @turns[..count] and not result.has_left
+  claim result.carried == @carried
 
-  Visit { errand: @errand, turns: @turns[..count], has_left: false }
+  Visit { errand: @errand, carried: @carried, turns: @turns[..count], has_left: false }
 }
 
 // Plays the moves in order, and leaves out any that aren't allowed.
-pub fn replay(errand: Errand, moves: [Move]) -> Visit {
-  claim result.errand == errand and not result.has_left
+pub fn replay(errand: Errand, moves: [Move], carried: List<Remnant> = []) -> Visit {
+  claim result.errand == errand and result.carried == carried and not result.has_left
 
-  var visit = Visit(errand)
+  var visit = Visit(errand, carried: carried)
   for move in moves { _ = visit.play(move) }
   visit
 }
@@ -189,17 +212,19 @@ pub fn Visit.level_at_nose(self, scent: Scent) -> Int {
     == if @turns.last() is some(turn) {
       level(turn.air, scent, turn.before.mind.spot())
     } else {
-      level(@errand.leftovers(), scent, Mind { trust: @errand.first_trust }.spot())
+      level(@now().air, scent, Mind { trust: @errand.first_trust }.spot())
     }
 
   if @turns.last() is some(turn) { return level(turn.air, scent, turn.nose()) }
   level(@now().air, scent, @now().mind.spot())
 }
 
-// A visit depends on nothing but its errand and its moves. So a rehearsal goes just as a real visit
-// would, whatever was taken back on the way.
+// A visit depends on nothing but its errand, the air that was carried over and its moves. So a
+// rehearsal goes just as a real visit would, whatever was taken back on the way.
 pub proof fn same_moves_same_visit(one: Visit, other: Visit) {
-  require one.errand == other.errand and one.moves() == other.moves()
+  require one.errand == other.errand
+    and one.carried == other.carried
+    and one.moves() == other.moves()
   claim one.turns == other.turns
   claim if one.has_left == other.has_left { one.ending() == other.ending() }
 
@@ -209,7 +234,10 @@ pub proof fn same_moves_same_visit(one: Visit, other: Visit) {
 }
 
 proof fn same_turn(one: Visit, other: Visit, at: Int) {
-  require one.errand == other.errand and one.moves() == other.moves() and 0 <= at < one.turns.size
+  require one.errand == other.errand
+    and one.carried == other.carried
+    and one.moves() == other.moves()
+  require 0 <= at < one.turns.size
   claim one.turns[at] == other.turns[at]
 
   if at > 0 { same_turn(one, other, at - 1) }

@@ -28,6 +28,8 @@ pub fn compare(visit: Visit, game: Game) {
   now = visit.now()
   expect visit.ending()?.name == game.ending()
   expect seals_for(visit).map(seal => Text(seal.name)) == game.seals()
+  expect visit.is_next_day() == game.is_next_day
+  expect visit.can_call_again() == (game.next_day() is not none)
   expect visit.turns_left() == terms_of(game.errand).turns - game.lines.size
   expect (now.guest.x, now.guest.y) == game.guest
   expect now.mind.trust == game.trust and now.mind.points_made == game.points_made
