@@ -1,5 +1,6 @@
 // The clouds in the room: how they drift and fade, and what a nose makes of them. It's all in whole
 // numbers, so the same moves always lead to the same air.
+import json { Json }
 import ./room { Casement, Spot, Windows }
 import ./scents { Mix, Scent }
 
@@ -29,6 +30,8 @@ pub table Speaker | pace: u8 {
   host            | 40
 }
 
+pub Speaker is Json
+
 // Who let a cloud out, and on which turn. Turn 0 is yesterday.
 pub data Source { speaker: Speaker, turn: Int }
 
@@ -44,6 +47,7 @@ pub data Cloud {
 // A cloud of "not" that has lasted the night. It has no scent, goal or turn of its own, so nothing
 // else can be carried over, even by a save.
 pub data Remnant { speaker: Speaker, center: Spot, radius: Radius, strength: Strength }
+pub Remnant is Json
 
 // All that the night leaves of the air.
 pub fn remnants(air: [Cloud]) -> List<Remnant> {

@@ -1,5 +1,6 @@
 // What's kept between sittings: the seals and phrases collected, and the visit in progress.
 import json { Json }
+import ./air { Remnant }
 import ./errands { Errand }
 import ./language { Phrase, meaning }
 import ./scents { Mix }
@@ -60,10 +61,11 @@ pub fn Diary.has_smelled(self, phrase: Phrase) -> Bool {
   @smelled.has(phrase.mix())
 }
 
-// Only the moves are saved, so a transcript can't come from anywhere but the rules. Only a tab's
-// own bookmark has a rehearsal or a crib.
+// Only the moves and any air that was carried over are saved, so a transcript can't come from
+// anywhere but the rules. Only a tab's own bookmark has a rehearsal or a crib.
 pub data Bookmark {
   errand: Errand = :sugar,
+  carried: List<Remnant> = [],
   moves: List<Move> = [],
   has_left: Bool = false,
   rehearsal: List<Move>? = none,
@@ -73,11 +75,16 @@ pub data Bookmark {
 pub Bookmark is Json
 
 pub fn Bookmark.of(visit: Visit) -> Bookmark {
-  Bookmark { errand: visit.errand, moves: visit.moves(), has_left: visit.has_left }
+  Bookmark {
+    errand: visit.errand,
+    carried: visit.carried,
+    moves: visit.moves(),
+    has_left: visit.has_left,
+  }
 }
 
 pub fn Bookmark.resume(self) -> Visit {
-  var visit = replay(@errand, @moves)
+  var visit = replay(@errand, @moves, carried: @carried)
   if @has_left { visit.leave() }
   visit
 }

@@ -16,8 +16,13 @@ test "a phrase is collected when it's smelled, and not when it's meant" {
   expect Phrase.all.filter(phrase => diary.has_smelled(phrase)) == [:threat]
 }
 
-test "a saved visit comes back the same" (errand: Errand, moves: List<Move>, has_left: Bool) {
-  var visit = replay(errand, moves)
+test "a saved visit comes back the same" (
+  errand: Errand,
+  carried: List<Remnant>,
+  moves: List<Move>,
+  has_left: Bool,
+) {
+  var visit = replay(errand, moves, carried: carried)
   if has_left { visit.leave() }
   expect json.decode<Bookmark>(json.encode(Bookmark.of(visit))).resume() == visit
 }

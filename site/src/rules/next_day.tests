@@ -1,5 +1,7 @@
 // Calls again day after day, by the rules and by the plain model.
+import json
 import random
+import ./diary { Bookmark }
 import ./errands { Errand }
 import ./model { Game }
 import ./room { Windows }
@@ -9,7 +11,10 @@ import ./visit { Visit }
 import ./whole_visits { compare, some_move }
 
 // The visits are mostly short, so that a cloud often lasts for several nights.
-test "day after day goes as it does in the plain model" (errand: Errand, seed: u32) {
+test "day after day goes as it does in the plain model, and comes back from its save" (
+  errand: Errand,
+  seed: u32,
+) {
   var visit = Visit(errand), game = Game(errand), dice = random.new(seed)
   for _ in 0..60 {
     if game.ending() is not none {
@@ -24,6 +29,7 @@ test "day after day goes as it does in the plain model" (errand: Errand, seed: u
     }
 
     compare(visit, game)
+    expect json.decode<Bookmark>(json.encode(Bookmark.of(visit))).resume() == visit
   }
 }
 

@@ -15,10 +15,12 @@ pub type Sitting {
   claim if @rehearsal is some(rehearsal) {
     @real.ending() is not none and rehearsal.errand == @real.errand and not rehearsal.has_left
   }
+  // A rehearsal opens in the air that the real visit did.
+  claim if @rehearsal is some(rehearsal) { rehearsal.carried == @real.carried }
 
 pub fn Sitting.new(errand: Errand) -> Sitting {
   claim result.real.errand == errand and result.real.turns.is_empty() and result.rehearsal is none
-  claim result.crib.is_empty()
+  claim result.crib.is_empty() and result.real.now().air == errand.leftovers()
 
   Sitting { real: Visit(errand) }
 }
@@ -54,6 +56,15 @@ pub fn Sitting.leave(edit self) {
   if @rehearsal is not none { return }
   @real.leave()
   @crib.clear()
+}
+
+pub fn Sitting.can_call_again(self) -> Bool { @rehearsal is none and @real.can_call_again() }
+
+pub fn Sitting.next_day(self) -> Sitting {
+  require @can_call_again()
+  claim result.real == @real.next_day() and result.rehearsal is none and result.crib.is_empty()
+
+  Sitting { real: @real.next_day() }
 }
 
 // A visit that has ended can be rehearsed from wherever the guest could still have moved.
@@ -110,5 +121,6 @@ pub fn Sitting.bookmark(self) -> Bookmark {
 pub fn Sitting.resume(bookmark: Bookmark) -> Sitting {
   real = bookmark.resume()
   if real.ending() is none { return Sitting { real, crib: bookmark.crib } }
-  Sitting { real, rehearsal: bookmark.rehearsal.map(moves => replay(real.errand, moves)) }
+  rehearsal = bookmark.rehearsal.map(moves => replay(real.errand, moves, carried: real.carried))
+  Sitting { real, rehearsal }
 }

@@ -2,7 +2,7 @@ import json
 import random
 import ./model { Game }
 import ./room { Spot }
-import ./scripts { move_named }
+import ./scripts { modeled, move_named }
 import ./whole_visits { compare, some_move }
 
 fn failed_jam() -> Sitting {
@@ -41,12 +41,38 @@ fn reopened(sitting: Sitting) -> Sitting {
   Sitting.resume(json.decode<Bookmark>(json.encode(sitting.bookmark())) catch _ { panic("unread") })
 }
 
+// In every errand, "me gift" leaves some "not" in the room.
+fn opened(errand: Errand, is_next_day: Bool) -> (Sitting, Game) {
+  var sitting = Sitting(errand)
+  if not is_next_day { return (sitting, Game(errand)) }
+  expect sitting.play(move_named("me gift"))
+  sitting.leave()
+  (sitting.next_day(), modeled(errand, "me gift, tomorrow"))
+}
+
+test "only a real visit's ending leads to a next day, whatever was rehearsed meanwhile" {
+  var sitting = failed_jam()
+  tomorrow = sitting.next_day()
+  sitting.rehearse(3)
+  while sitting.play(move_named("you gift not")) {}
+  expect sitting.current().can_call_again() and not sitting.can_call_again()
+  sitting.stop_rehearsing()
+  expect sitting.next_day() == tomorrow
+}
+
+test "a save from before there were next days opens in the errand's usual air" {
+  saved = `{"errand":"yesterday","moves":[],"has_left":false,"rehearsal":null,"crib":[]}`
+  expect Sitting.resume(json.decode<Bookmark>(saved)) == Sitting(:yesterday)
+}
+
 // The model has no way to undo, so the test keeps the game as it was after each turn.
 test "a rehearsal goes as the same moves do in the plain model, whatever is taken back" (
   errand: Errand,
   seed: u32,
+  is_next_day: Bool,
 ) {
-  var sitting = Sitting(errand), games: List<Game> = [Game(errand)], dice = random.new(seed)
+  (opening, first_game) = opened(errand, is_next_day)
+  var sitting = opening, games: List<Game> = [first_game], dice = random.new(seed)
   var real: Visit? = none
   for _ in 0..60 {
     var game = copy games[games.size - 1]
