@@ -105,13 +105,14 @@ pub fn Sitting.stop_rehearsing(edit self) {
 
 pub fn Sitting.can_try_for_real(self) -> Bool { @rehearsal?.ending() == :agreed }
 
-// A new visit on the same errand, with all the rehearsal's moves as its crib.
+// A new visit on the same errand, with all the rehearsal's moves as its crib. It opens in the air
+// that the rehearsal did, even on a next day, or the same moves wouldn't go the same way.
 pub fn Sitting.for_real(self) -> Sitting {
   require @can_try_for_real()
-  claim result.real == Visit(@real.errand) and result.rehearsal is none
+  claim result.real == Visit(@real.errand, carried: @current().carried) and result.rehearsal is none
   claim result.crib == @current().moves()
 
-  Sitting { real: Visit(@real.errand), crib: @current().moves() }
+  Sitting { real: @real.up_to(0), crib: @current().moves() }
 }
 
 pub fn Sitting.bookmark(self) -> Bookmark {

@@ -122,6 +122,23 @@ test "a crib has all the rehearsal's moves, and following it ends in the same ag
   expect sitting.real.ending() == :agreed and not sitting.can_try_for_real()
 }
 
+// In the usual air, these moves reach no agreement.
+test "a next day's crib is followed in that day's air, and so goes just as it was rehearsed" {
+  var sitting = opened(:lost_bottle, true).0
+  expect sitting.play(:wait)
+  sitting.leave()
+  sitting.rehearse(0)
+  for name in ["me gift", "danger", "danger", "left window"] {
+    expect sitting.play(move_named(name))
+  }
+
+  rehearsed = copy sitting.current()
+  expect replay(:lost_bottle, rehearsed.moves()).ending() is none
+  sitting = reopened(sitting).for_real()
+  while sitting.crib.first() is some(move) { expect sitting.play(copy move) }
+  expect sitting.real == rehearsed and rehearsed.ending() == :agreed
+}
+
 fn crib_left_after(move: Move) -> Int {
   var sitting = cribbed()
   _ = sitting.play(move)
