@@ -3,7 +3,7 @@ import test_tabs { BrowserTab, css, open_tab, role, wait }
 import ./playing { choose_errand, color_on_stage, open_game, say, take_turn }
 import ./reading { expect_page_to_tell, expect_transcripts }
 import ./rules/diary { Bookmark }
-import ./rules/model { Game }
+import ./rules/model { Game, Place, Puff }
 
 with test_tabs
 
@@ -62,10 +62,29 @@ test "the longest captions don't overlap on a small laptop" {
   expect not tab.overflows_horizontally(css(".captions"))
 }
 
+// Random steps may have called again, so the model starts with any air that the save carries over.
+fn opening_of(bookmark: Bookmark) -> Game {
+  var game = Game { ..Game(bookmark.errand), is_next_day: not bookmark.carried.is_empty() }
+  for remnant in bookmark.carried {
+    at: Place = (remnant.center.x, remnant.center.y)
+    game.air.push(Puff {
+      scent: "not",
+      is_hosts: remnant.speaker == :host,
+      turn: 0,
+      at,
+      goal: at,
+      radius: remnant.radius,
+      strength: remnant.strength,
+    })
+  }
+
+  game
+}
+
 // Random steps don't say what they clicked, so this takes the moves from the save.
 fn saved_game(tab: BrowserTab) -> Game {
   bookmark = json.decode<Bookmark>(tab.stored(:local, "visit") else `{}`)
-  var saved = Game(bookmark.errand)
+  var saved = opening_of(bookmark)
   for move in bookmark.moves { expect saved.play(move) }
   saved.has_left = bookmark.has_left
   saved
@@ -80,7 +99,7 @@ fn return_to_real_visit(tab: BrowserTab) {
 
   bookmark = json.decode<Bookmark>(tab.stored(:session, "own-visit") else `{}`)
   moves = bookmark.rehearsal else return
-  var rehearsed = Game(bookmark.errand)
+  var rehearsed = opening_of(bookmark)
   for move in moves { expect rehearsed.play(move) }
   expect_page_to_tell(tab, rehearsed, rehearsed)
   tab.click("Stop rehearsing")

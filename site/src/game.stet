@@ -44,6 +44,7 @@ pub var told = @visit
 
 // The words are never about another visit, or more than a turn behind.
 tested claim @told.errand == @shown.errand
+  and @told.carried == @shown.carried
   and @shown.turns.starts_with(@told.turns)
   and @shown.turns.size - @told.turns.size <= 1
 
@@ -138,6 +139,12 @@ pub live can_try_for_real = @sitting.can_try_for_real()
 
 pub fn try_for_real() {
   if @can_try_for_real { begin(@sitting.for_real()) }
+}
+
+pub live can_call_again = @sitting.can_call_again()
+
+pub fn call_again() {
+  if @can_call_again { begin(@sitting.next_day()) }
 }
 
 pub live next_in_crib = @sitting.crib.first()

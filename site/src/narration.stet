@@ -8,6 +8,10 @@ import ./rules/visit { Visit }
 
 pub fn quoted(phrase: Phrase) -> Text { "“{phrase.words}”" }
 
+pub fn title(visit: Visit) -> Text {
+  "{visit.errand.title}{if visit.is_next_day() { ", the next day" } else { "" }}"
+}
+
 // What the guest did, in a form that can follow "You" or "I".
 pub fn deed(turn: Turn) -> Text {
   match turn.move {

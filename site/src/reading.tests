@@ -19,6 +19,7 @@ pub fn expect_page_to_tell(tab: BrowserTab, game: Game, told: Game) {
 
 // This leaves out the tray, which a look back doesn't have.
 pub fn expect_room_to_tell(tab: BrowserTab, game: Game, told: Game) {
+  expect tab.texts(css(".briefing h2")) == [title(game)]
   expect_captions(tab, game, is_drifting: told.lines.size < game.lines.size)
 
   var levels = List<Text>(), strong = List<Text>()
@@ -99,6 +100,9 @@ pub fn expect_transcripts(tab: BrowserTab, game: Game, is_rehearsal: Bool = fals
   expect tab.texts(css("dialog .rehearsal")).join(" ")
     == if is_rehearsal { "Rehearsal" } else { "" }
 
+  expect tab.texts(css("dialog button:not(.primary)")).has("Call again tomorrow")
+    == (game.next_day() is not none and not is_rehearsal)
+
   tab.click(css(".copy"))
   expect tab.copied() == copied_text(game, if is_rehearsal { " (Rehearsal)" } else { "" })
 }
@@ -150,7 +154,11 @@ fn copied_text(game: Game, mark: Str) -> Text {
     }
   }
 
-  "Still Hanging in the Air: {game.errand.title}{mark}\n\nMy transcript\n{guest}\nOsmund's transcript\n{host}"
+  "Still Hanging in the Air: {title(game)}{mark}\n\nMy transcript\n{guest}\nOsmund's transcript\n{host}"
+}
+
+fn title(game: Game) -> Text {
+  if game.is_next_day { "{game.errand.title}, the next day" } else { Text(game.errand.title) }
 }
 
 fn is_garbled(line: Line) -> Bool { line.meant != "" and line.meant != line.smelled }

@@ -1,5 +1,5 @@
 // How a visit is summed up, and both sides' transcripts as plain text.
-import ./narration { deed, quoted }
+import ./narration { deed, quoted, title }
 import ./rules/language { meaning }
 import ./rules/scents { Mix }
 import ./rules/turn { Turn }
@@ -38,8 +38,8 @@ pub fn tally(visit: Visit) -> Text {
 pub fn as_text(visit: Visit, is_rehearsal: Bool = false) -> Text {
   mine = visit.turns.map(turn => guest_line(turn)).join("\n")
   its = visit.turns.map(turn => host_line(turn)).join("\n")
-  title = "{visit.errand.title}{if is_rehearsal { " (Rehearsal)" } else { "" }}"
-  "Still Hanging in the Air: {title}\n\nMy transcript\n{mine}\n\nOsmund's transcript\n{its}\n"
+  heading = "{title(visit)}{if is_rehearsal { " (Rehearsal)" } else { "" }}"
+  "Still Hanging in the Air: {heading}\n\nMy transcript\n{mine}\n\nOsmund's transcript\n{its}\n"
 }
 
 fn guest_line(turn: Turn) -> Text {

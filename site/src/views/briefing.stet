@@ -1,6 +1,7 @@
 // The panel beside the room: why the guest has come, how it's going, and what's at the host's nose.
 import icons { Icon }
 import ../game
+import ../narration { title }
 import ../rules/air { full_strength, threshold }
 import ../rules/host { Point, full_trust }
 import ../rules/scents { Scent }
@@ -11,7 +12,7 @@ pub view Briefing() {
   live errand = game.told.errand
 
   <section class="briefing" aria-label="Your errand">
-    <h2>{@errand.title}</h2>
+    <h2>{title(game.told)}</h2>
     <p class="opening">{story(@errand).opening}</p>
     if not @errand.agenda().points.is_empty() {
       <h3>"Get these across, in order"</h3>

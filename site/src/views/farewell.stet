@@ -125,6 +125,9 @@ pub view Onward() {
   >
     "Try again"
   </button>
+  if game.can_call_again {
+    <button on.click={game.call_again()}>"Call again tomorrow"</button>
+  }
   if game.can_try_for_real {
     <button class="primary" on.click={game.try_for_real()}>"Try it for real"</button>
   }
