@@ -23,6 +23,11 @@ test "a slip says where a stray scent came from" {
   expect last_slips(:lost_bottle, "me gift, me gift") == ["not came from its own answer on turn 1"]
 }
 
+test "a cloud that lasted the night lingered from yesterday, whoever let it out" {
+  expect last_slips(:lost_bottle, "me gift, tomorrow, me gift") == ["not lingered from yesterday"]
+  expect last_slips(:jam, "closer, not, tomorrow, wait") == ["not lingered from yesterday"]
+}
+
 test "a slip says why a scent was missed" {
   expect last_slips(:mushrooms, "me danger not") == ["not hadn't got there"]
   expect last_slips(:sugar, "left window, right window, you") == ["you arrived too faint"]

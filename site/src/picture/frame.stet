@@ -90,7 +90,8 @@ fn host_pose(turn: Turn, old_nose: Point, elapsed: F64) -> HostPose {
 
 fn drifting_wisps(turn: Turn, old_nose: Point, progress: F64) -> List<Wisp> {
   (turn.before.air + remark(turn.number, turn.before, turn.move)).map(cloud => {
-    start = if cloud.strength < full_strength {
+    // A cloud at full strength has just been let out, unless it was yesterday's last answer.
+    start = if cloud.strength < full_strength or cloud.source.turn == 0 {
       wisp_of(cloud)
     } else if cloud.source.speaker == :host {
       sigh(cloud, old_nose)

@@ -34,6 +34,12 @@ test "nothing jumps when a turn begins" {
   expect before.candle == after.candle
 }
 
+test "yesterday's last answer doesn't jump back to the trunk as the next day's first turn begins" {
+  before = frame_at(played(:lost_bottle, "me gift, tomorrow"), 60.0)
+  after = frame_at(played(:lost_bottle, "me gift, tomorrow, wait"), 0.0)
+  expect visible(before).size == 1 and are_alike(visible(before), visible(after))
+}
+
 test "the host gives nothing away until the air has reached it" {
   host = frame_at(played(:sugar, "you me"), 1.0).host
   expect host.smelled.is_empty() and host.feeling == :idle

@@ -14,6 +14,11 @@ test "a tag names a cloud's scent and where it came from, strongest first" {
     == ["not · Osmund's", "gift · turn 1", "me · turn 1"]
 }
 
+test "a cloud that lasted the night is yesterday's, whoever let it out" {
+  expect tag_texts(:mushrooms, "me danger not, tomorrow") == ["not · yesterday", "not · yesterday"]
+  expect tag_texts(:lost_bottle, "me gift, tomorrow, wait, tomorrow") == ["not · yesterday"]
+}
+
 test "of two clouds in one place, only the stronger is tagged" {
   expect tag_texts(:sugar, "me, me").filter(text => text.starts_with("me")) == ["me · turn 2"]
 }
