@@ -92,6 +92,23 @@ test "a rehearsal's transcripts have room to be read too, with their extra butto
   expect_room_to_read(tab)
 }
 
+test "an agreement that leaves some “not” has room for calling again, in the tray too" {
+  set_time_limit(120s)
+  tab = open_game()
+  for key in "125u124ur1u23u".chars { tab.press("{key}") }
+  wait(4s)
+  onward: List<Text> = ["Try again", "Call again tomorrow", "Next: The Trampled Mushrooms"]
+  expect tab.texts(css("dialog > footer > button"))[2..] == onward
+  expect_room_to_read(tab)
+  tab.press("escape")
+  expect tab.texts(css(".tray button"))[1..] == onward
+  for (width, height) in [(320, 568), (360, 740), (568, 320)] {
+    tab.resize(width, height)
+    expect not tab.overflows_horizontally(css("html, .tray, .tray button"))
+    tab.hover("Call again tomorrow")
+  }
+}
+
 // How far a visit has got as the list of errands is opened.
 table Stage    | keys: Str | is_under_way: Bool {
   unbegun      | ""        | false

@@ -59,6 +59,10 @@ view Rules() {
     <b>"Get your points across before the candle goes out. "</b>
     "Osmund only agrees to the last one if it trusts you enough, and shows you out if its trust reaches 0."
   </p>
+  <p>
+    <b>"Some things keep overnight. "</b>
+    "If a real visit ends with any “not” in the room, “Call again tomorrow” begins the errand afresh with those clouds still hanging where you left them."
+  </p>
 }
 
 view GoingOver() {
