@@ -59,16 +59,16 @@ pub fn remnants(air: [Cloud]) -> List<Remnant> {
   })
 }
 
-// It has stopped travelling, since it's already at its goal.
-pub fn Remnant.cloud(self) -> Cloud {
-  Cloud {
+// Each has stopped travelling, since it's already at its goal.
+pub fn clouds_of(carried: [Remnant]) -> List<Cloud> {
+  carried.map(remnant => Cloud {
     scent: :denial,
-    source: Source { speaker: @speaker, turn: 0 },
-    center: @center,
-    goal: @center,
-    radius: @radius,
-    strength: @strength,
-  }
+    source: Source { speaker: remnant.speaker, turn: 0 },
+    center: remnant.center,
+    goal: remnant.center,
+    radius: remnant.radius,
+    strength: remnant.strength,
+  })
 }
 
 // One new cloud for each scent, which will drift to where the listener is standing now.
@@ -111,6 +111,13 @@ pub fn Cloud.drifted(self, windows: Windows) -> Cloud {
   if windows.is_left_open { cloud = cloud.drawn_to(:left) }
   if windows.is_right_open { cloud = cloud.drawn_to(:right) }
   cloud
+}
+
+// A cloud that has stopped never sets off again, and only a window moves it.
+pub proof fn stays_stopped(cloud: Cloud, windows: Windows) {
+  require cloud.goal == cloud.center
+  claim cloud.drifted(windows).goal == cloud.drifted(windows).center
+  claim if windows == Windows {} { cloud.drifted(windows).center == cloud.center }
 }
 
 // The goal moves too, or the cloud would fight its way back against the draft.

@@ -28,7 +28,9 @@ pub fn played(errand: Errand, script: Str) -> Visit {
     if name.trim() == "tomorrow" {
       visit.leave()
       visit = visit.next_day()
-    } else if not visit.play(move_named(name.trim())) { panic("the move {name} was refused") }
+    } else if not visit.play(move_named(name.trim())) {
+      panic("the move {name} was refused")
+    }
   }
 
   visit

@@ -1,5 +1,5 @@
 // A whole visit, from the door to one of its endings. Its turns are both sides' transcripts.
-import ./air { Cloud, Remnant, Source, level, remnants, smell, threshold }
+import ./air { Cloud, Remnant, Source, clouds_of, level, remnants, smell, threshold }
 import ./errands { Errand }
 import ./host { Agenda, Mind, react }
 import ./language { meaning }
@@ -44,7 +44,7 @@ pub type Visit {
   }
 
 spec fn is_opening(room: Situation, errand: Errand, carried: [Remnant]) -> Bool {
-  room.air == errand.leftovers() + carried.map(remnant => remnant.cloud())
+  room.air == errand.leftovers() + clouds_of(carried)
     and room.mind == Mind { trust: errand.first_trust, points_made: 0, kindnesses: [] }
     and room.windows == Windows { is_left_open: false, is_right_open: false }
     and room.guest == Spot { x: 380, y: 230 }
@@ -66,7 +66,7 @@ spec fn can_uncork(mix: Mix, errand: Errand) -> Bool {
 
 pub fn Visit.new(errand: Errand, carried: List<Remnant> = []) -> Visit {
   claim result.errand == errand and result.turns.is_empty() and result.ending() is none
-  claim result.carried == carried
+  claim result.carried == carried and result.now().air == errand.leftovers() + clouds_of(carried)
 
   Visit { errand, carried, turns: [], has_left: false }
 }
@@ -82,7 +82,7 @@ pub fn Visit.now(self) -> Situation {
   Situation {
     guest: Spot { x: 380, y: 230 },
     windows: Windows {},
-    air: @errand.leftovers() + @carried.map(remnant => remnant.cloud()),
+    air: @errand.leftovers() + clouds_of(@carried),
     mind: Mind { trust: @errand.first_trust },
   }
 }
@@ -173,14 +173,37 @@ pub fn Visit.leave(edit self) {
 pub fn Visit.is_next_day(self) -> Bool { not @carried.is_empty() }
 
 pub fn Visit.can_call_again(self) -> Bool {
+  claim result == (@ending() is not none and any cloud in @now().air { cloud.scent == :denial })
+
   @ending() is not none and @now().air.any(cloud => cloud.scent == :denial)
 }
 
 // The same errand afresh, with the "not" that this visit left in the room.
 pub fn Visit.next_day(self) -> Visit {
   require @can_call_again()
+  claim result == morning_after(@errand, @now().air) and result.is_next_day()
 
-  Visit(@errand, carried: remnants(@now().air))
+  morning_after(@errand, @now().air)
+}
+
+fn morning_after(errand: Errand, air: [Cloud]) -> Visit {
+  claim result.errand == errand and result.turns.is_empty() and result.ending() is none
+  claim result.now().air == errand.leftovers() + left_behind(air)
+
+  // Nothing else carries over: no trust, point, kindness, window, spot or other scent.
+  spec first_day = Visit(errand).now()
+  claim result.now() == Situation { ..first_day, air: result.now().air }
+  claim every cloud in result.now().air { cloud.scent == :denial or first_day.air.has(cloud) }
+
+  prove clouds_of(remnants(air)) == left_behind(air)
+  Visit(errand, carried: remnants(air))
+}
+
+// Each cloud of "not", just as it was, except that it has stopped and is now yesterday's.
+spec fn left_behind(air: [Cloud]) -> [Cloud] {
+  air
+    .filter(cloud => cloud.scent == :denial)
+    .map(cloud => Cloud { ..cloud, goal: cloud.center, source: Source { ..cloud.source, turn: 0 } })
 }
 
 // The visit as it was after that many turns, before any goodbye.
