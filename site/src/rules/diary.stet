@@ -88,3 +88,6 @@ pub fn Bookmark.resume(self) -> Visit {
   if @has_left { visit.leave() }
   visit
 }
+
+// Any visit, on a first day or a next, comes back from its bookmark just as it was.
+pub proof fn comes_back_the_same(visit: Visit) { claim Bookmark.of(visit).resume() == visit }

@@ -42,6 +42,8 @@ pub type Visit {
   claim every turn in @turns {
     if turn.move is :say(mix) { can_uncork(mix, @errand) }
   }
+  // No turn comes after the host's last word, and a walk always goes somewhere.
+  claim every turn in @turns { could_be_taken(turn, @errand.agenda()) }
 
 spec fn is_opening(room: Situation, errand: Errand, carried: [Remnant]) -> Bool {
   room.air == errand.leftovers() + clouds_of(carried)
@@ -56,6 +58,13 @@ spec fn makes_next_point(turn: Turn, agenda: Agenda) -> Bool {
   point = agenda.points.get(mind.points_made) else return false
   turn.smelled == point.phrase.mix()
     and (mind.points_made + 1 < agenda.points.size or mind.trust >= agenda.trust_needed)
+}
+
+spec fn could_be_taken(turn: Turn, agenda: Agenda) -> Bool {
+  (mind, guest) = (turn.before.mind, turn.before.guest)
+  mind.trust > 0
+    and (mind.points_made == 0 or mind.points_made != agenda.points.size)
+    and (turn.move is not :walk(goal) or guest.walked_toward(goal) != guest)
 }
 
 spec fn can_uncork(mix: Mix, errand: Errand) -> Bool {
@@ -219,9 +228,46 @@ pub fn Visit.up_to(self, count: Int) -> Visit {
 pub fn replay(errand: Errand, moves: [Move], carried: List<Remnant> = []) -> Visit {
   claim result.errand == errand and result.carried == carried and not result.has_left
 
+  // If they're the moves of a visit, it has all that visit's turns.
+  claim every original: Visit {
+    if is_made_from(original, errand, carried, moves) { result.turns == original.turns }
+  }
+
   var visit = Visit(errand, carried: carried)
-  for move in moves { _ = visit.play(move) }
+  for at, move in moves {
+    invariant visit.errand == errand and visit.carried == carried and not visit.has_left
+    invariant every original: Visit {
+      if is_made_from(original, errand, carried, moves) { visit.turns == original.turns[..at] }
+    }
+
+    spec before = visit
+    _ = visit.play(move)
+    prove every original: Visit {
+      if is_made_from(original, errand, carried, moves) { visit.turns == original.turns[..at + 1] }
+    } by {
+      if is_made_from(original, errand, carried, moves) { takes_same_turn(original, before, at) }
+    }
+  }
+
   visit
+}
+
+spec fn is_made_from(visit: Visit, errand: Errand, carried: [Remnant], moves: [Move]) -> Bool {
+  visit.errand == errand
+    and visit.carried == carried
+    and visit.turns.size == moves.size
+    and every i in 0..moves.size { visit.turns[i].move == moves[i] }
+}
+
+proof fn takes_same_turn(original: Visit, again: Visit, at: Int) {
+  require again.errand == original.errand
+    and again.carried == original.carried
+    and not again.has_left
+  require 0 <= at < original.turns.size and again.turns == original.turns[..at]
+  claim again.allows(original.turns[at].move)
+  claim again.forecast(original.turns[at].move) == original.turns[at]
+
+  prove again.now() == original.turns[at].before
 }
 
 pub fn Visit.moves(self) -> List<Move> { @turns.map(turn => turn.move) }
