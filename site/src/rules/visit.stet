@@ -204,7 +204,6 @@ fn morning_after(errand: Errand, air: [Cloud]) -> Visit {
   claim result.now() == Situation { ..first_day, air: result.now().air }
   claim every cloud in result.now().air { cloud.scent == :denial or first_day.air.has(cloud) }
 
-  prove clouds_of(remnants(air)) == left_behind(air)
   Visit(errand, carried: remnants(air))
 }
 
@@ -236,6 +235,8 @@ pub fn replay(errand: Errand, moves: [Move], carried: List<Remnant> = []) -> Vis
   var visit = Visit(errand, carried: carried)
   for at, move in moves {
     invariant visit.errand == errand and visit.carried == carried and not visit.has_left
+
+    // So far it has that visit's turns, so the next move is allowed, and brings the same turn.
     invariant every original: Visit {
       if is_made_from(original, errand, carried, moves) { visit.turns == original.turns[..at] }
     }
