@@ -83,8 +83,9 @@ These three come from [SPEC.md](SPEC.md), and are **proved** of the code in site
      it's below 5.
    - With the windows shut, any "gift" or "not" in Osmund's answer is in its next sniff, and every
      bottle that you uncork from the rug's very edge, on Osmund's side, is in that turn's.
-   - A visit begins in its errand's own air, and each turn in the air that the last one left. In
-     Yesterday's Apology, "not" is in the first sniff whatever you do.
+   - A visit begins in its errand's own air, with any "not" that was carried over, and each turn in
+     the air that the last one left. In Yesterday's Apology, "not" is in the first sniff whatever
+     you do.
 2. **The same set of scents always has the same literal meaning.** Order and repeats make no
    difference, and the 32 sets are 32 different phrases. Which English words each has is only
    tested.
@@ -112,14 +113,22 @@ These are **proved** too:
 - Beginning a rehearsal, moving in it, taking back and stopping all leave the real visit as it was.
   That the page records only the real visit in the diary is only tested.
 - A rehearsal begins with just the turns up to there, and a take back drops just the last. Two visits
-  on one errand with the same moves have the same turns, and the same ending but for a goodbye,
-  whether they're real or rehearsed.
+  on one errand with the same carried air and the same moves have the same turns, and the same ending
+  but for a goodbye, whether they're real or rehearsed. A rehearsal has the real visit's carried air,
+  and so does the visit that tries it for real.
 - A move's forecast is the very turn that the move then brings. That the page asks about the bottles
   in your hand is only tested.
 - A hint's run is allowed, and gets your next point taken or ends with more trust, as the hint says.
   That it's the best run, and that there's a hint whenever a run would help, are only tested.
 - A crib begins as all the rehearsal's moves. Its next move uses that move up, and any other that's
   made discards it. A move only counts as the crib's if it leaves the room just as that one would.
+- A visit can be followed by a next day just when it has ended with a cloud of "not" in the room. That
+  the page offers the button then, and never after a rehearsal, is only tested.
+- A next day opens in the errand's usual air plus just those clouds, each with its place, size and
+  strength. They've stopped, and only a window moves them again. The trust, points, kind phrases,
+  candle, windows and your spot are as on a first day.
+- A real visit, on any day, comes back from its bookmark just as it was. Writing the bookmark to the
+  browser and reading it back are only tested.
 
 The proofs are about calls that return, so they don't rule out a panic, and they stop at the edge of
 site/src/rules. Beyond it, the compiler **checks** that only saving a visit and switching the sound
@@ -135,6 +144,8 @@ These are **only tested**:
   Osmund stands, and each errand's points, limits and opening air. Random visits are compared, move
   by move, with a plain second version of the game in rules/model.tests. A known solution earns all
   three seals in each errand.
+- Calling again, day after day, which is compared with the second version on random visits. A next
+  day's heading, tags and notes have tests of their own.
 - The reason that a note gives for each slip. It's compared with the second version's on 700 random
   visits.
 - Which hint is given. It's compared with the second version's at every turn of 21 random visits.
@@ -187,8 +198,12 @@ that gives the figure. They repeat the rules on purpose, so don't merge them wit
 - Each tab keeps its own visit through a reload, even one that it hasn't moved in, so long as the
   browser can save. A new tab takes up whichever was played last. A move, a goodbye or beginning an
   errand counts as playing, and opening or reloading a tab doesn't. Seals and phrases are shared.
-- A saved visit is just its moves, which are played again as it opens. That's enough while the air
-  isn't retuned.
+- A saved visit is just its moves, which are played again as it opens, and on a next day the clouds
+  that were carried over. That's enough while the air isn't retuned.
+- A next day's own card counts as its errand's. So before the first move or after the end, it begins
+  a first day in the usual air. Calling again forgets any errand that you'd picked.
+- A rehearsal of a next day has that day's air and heading. Its copied title is, for example,
+  "The Bad Jam, the next day (Rehearsal)".
 - The keys take whole strides only, though a click can walk to any spot on the rug. Every seal can be
   earned by keys.
 - The phrasebook's ticks, the errands' seals and the controls don't wait for the drift. Nor do the
@@ -203,7 +218,7 @@ that gives the figure. They repeat the rules on purpose, so don't merge them wit
 
 | In site/src | |
 |-|-|
-| rules/ | The language, the air, the host, the visit, rehearsals (sitting.stet) and hints. It's all whole numbers, with no vars or views. carrying.stet has only proofs. |
+| rules/ | The language, the air, the host, the visit and its next day, rehearsals (sitting.stet) and hints. It's all whole numbers, with no vars or views. carrying.stet has only proofs. |
 | picture/ | The canvas. frame.stet turns a visit into a moment to draw, and the rest draw it. |
 | views/ | The markup, each with its styles and page tests. |
 | game.stet | The page's state, and saving. |
