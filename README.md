@@ -91,10 +91,9 @@ These three come from [SPEC.md](SPEC.md), and are **proved** of the code in site
    tested.
 3. **Osmund's transcript records exactly what it smelled.** Each line is the set that was strong
    enough at that turn's sniff, and Osmund reacted to that set's meaning, whatever you intended. A
-   turn adds one line, and never changes an earlier one. Putting those lines on the page is only
-   tested.
+   turn adds one line, and never changes an earlier one.
 
-These are **proved** too:
+These are **proved** too, of a visit:
 
 - Anything that Osmund smells gets an answer, which is its usual one unless the phrase is your next
   point. No usual answer is a threat.
@@ -105,36 +104,42 @@ These are **proved** too:
 - A visit ends just when Osmund agrees, trust reaches 0, the candle goes out or you leave. Until
   then you can always wait, swing a window or uncork one to three of your bottles, and afterward you
   can do nothing.
+- When several clouds add up to a scent, the strongest at Osmund's nose is picked for the blame.
 - Each seal is earned just when its condition is met.
-- Recording a visit in the diary adds the seals that it earned and the phrases that Osmund smelled.
+- Recording a visit adds the seals that it earned to yours, and ticks the phrases that Osmund smelled.
   It adds nothing else, and takes nothing away.
-- Of the clouds that add up to a scent, the one that's put first for blame is the strongest at
-  Osmund's nose. Naming it in the transcript is only tested.
+- A visit's errand, carried air, moves and any goodbye are enough to rebuild it just as it was, on any
+  day. That a reload really brings it back is only tested.
+
+Of a rehearsal:
+
 - Beginning a rehearsal, moving in it, taking back and stopping all leave the real visit as it was.
-  That the page records only the real visit in the diary is only tested.
-- A rehearsal begins with just the turns up to there, and a take back drops just the last. Two visits
-  on one errand with the same carried air and the same moves have the same turns, and the same ending
-  but for a goodbye, whether they're real or rehearsed. A rehearsal has the real visit's carried air,
-  and so does the visit that tries it for real.
-- A move's forecast is the very turn that the move then brings. That the page asks about the bottles
-  in your hand is only tested.
+  That a reload does too, and that a rehearsal adds no seals or ticks, are only tested.
+- A rehearsal begins with just the turns up to the one that you chose, and a take back drops just the
+  last.
+- A rehearsal opens in the same air as the real visit, and so does "Try it for real". From that air,
+  the same moves give the same turns and the same ending, unless you say goodbye.
+- A move's forecast is the very turn that the move then brings.
 - A hint's run is allowed, and gets your next point taken or ends with more trust, as the hint says.
   That it's the best run, and that there's a hint whenever a run would help, are only tested.
-- A crib begins as all the rehearsal's moves. Its next move uses that move up, and any other that's
-  made discards it. A move only counts as the crib's if it leaves the room just as that one would.
-- A visit can be followed by a next day just when it has ended with a cloud of "not" in the room. That
-  the page offers the button then, and never after a rehearsal, is only tested.
+- A crib begins as all the rehearsal's moves. A move that's taken for its next one uses that up, and
+  leaves the room just as that one would. Any other move discards the crib. That the right move is
+  always recognized is only tested.
+
+And of a next day:
+
+- A visit can be followed by a next day just when it has ended with a cloud of "not" in the room.
 - A next day opens in the errand's usual air plus just those clouds, each with its place, size and
   strength. They've stopped, and only a window moves them again. The trust, points, kind phrases,
   candle, windows and your spot are as on a first day.
-- A real visit, on any day, comes back from its bookmark just as it was. Writing the bookmark to the
-  browser and reading it back are only tested.
 
-The proofs are about calls that return, so they don't rule out a panic, and they stop at the edge of
-site/src/rules. Beyond it, the compiler **checks** that only saving a visit and switching the sound
-write to storage, and that every note goes through the one function that asks whether Sound is on.
-A limit on a type, such as that a spot is inside the room or that a point has an
-answer, is **checked at run time** wherever the compiler can't prove it, and as a save is read.
+The proofs don't rule out a panic. Nor do they cover the page: when it offers each button, whether a
+button or a key does the right thing, and what it shows and saves are only tested.
+
+The compiler **checks** that only saving a visit and switching the sound write to storage, and that
+every musical note goes through the one function that asks whether Sound is on. A limit on a type,
+such as that a spot is inside the room or that a point has an answer, is **checked at run time**
+wherever the compiler can't prove it, and as a save is read.
 
 These are **only tested**:
 
