@@ -1,0 +1,91 @@
+// Steps that the scripts share. They run on the real clock, so each waits for what it needs.
+import { setTimeout as sleep } from "node:timers/promises";
+
+export class Player {
+  constructor(tab) { this.tab = tab }
+
+  // With reduced motion, the picture holds still and nothing is caught halfway through a fade.
+  static async open(browser, { width = 1280, height = 800, font = 16, isTouch = false, media = {} } = {}) {
+    const player = new Player(await browser.openTab());
+    const features = Object.entries({ "prefers-reduced-motion": "reduce", ...media });
+    await player.tab.send("Emulation.setEmulatedMedia", {
+      features: features.map(([name, value]) => ({ name, value })),
+    });
+    await player.tab.send("Emulation.setTouchEmulationEnabled", { enabled: isTouch });
+    player.isTouch = isTouch;
+    await player.setScreen(width, height, font);
+    await player.tab.send("Page.navigate", { url: player.tab.address });
+    await player.waitFor(".tray");
+    return player;
+  }
+
+  async setScreen(width, height, font) {
+    await this.tab.send("Page.setFontSizes", { fontSizes: { standard: font } });
+    await this.tab.send("Emulation.setDeviceMetricsOverride", {
+      width, height, deviceScaleFactor: 1, mobile: this.isTouch,
+    });
+  }
+
+  // Calls a function in the page, which can't see this script's variables.
+  async run(code, ...values) {
+    const { result, exceptionDetails } = await this.tab.send("Runtime.evaluate", {
+      expression: `(${code})(...${JSON.stringify(values)})`, awaitPromise: true, returnByValue: true,
+    });
+    if (exceptionDetails) throw new Error(exceptionDetails.exception.description);
+    return result.value;
+  }
+
+  // The whole text of each match.
+  texts(selector) {
+    return this.run(selector => [...document.querySelectorAll(selector)]
+      .map(element => element.textContent.replace(/\s+/g, " ").trim()), selector);
+  }
+
+  async until(what, condition) {
+    for (const began = Date.now(); !(await condition()); await sleep(50)) {
+      if (Date.now() - began > 60_000) throw new Error(`gave up waiting for ${what}`);
+    }
+  }
+
+  waitFor(selector, showing = "") {
+    return this.until(`${selector} ${showing}`, async () =>
+      (await this.texts(selector)).some(text => text.includes(showing)));
+  }
+
+  drawn() { return this.run(() => new Promise(done => requestAnimationFrame(() => requestAnimationFrame(done)))) }
+
+  // Each key is a character, or a name such as "Escape".
+  async press(...keys) {
+    for (const key of keys) {
+      const windowsVirtualKeyCode = { Escape: 27, ArrowLeft: 37, ArrowRight: 39 }[key];
+      for (const type of ["keyDown", "keyUp"]) {
+        await this.tab.send("Input.dispatchKeyEvent", { type, key, windowsVirtualKeyCode });
+      }
+    }
+    await this.drawn();
+  }
+
+  // Scrolls to the button whose name begins so, and clicks or taps whatever is at its middle.
+  async click(name) {
+    const point = await this.run(name => {
+      const button = [...(document.querySelector("dialog") ?? document).querySelectorAll("button")]
+        .find(button => (button.ariaLabel ?? button.textContent).trim().startsWith(name));
+      if (!button) throw new Error(`there's no button called ${name}`);
+      button.scrollIntoView({ block: "center", behavior: "instant" });
+      const box = button.getBoundingClientRect();
+      return { x: box.x + box.width / 2, y: box.y + box.height / 2 };
+    }, name);
+    await this.drawn();
+    if (this.isTouch) {
+      await this.tab.send("Input.dispatchTouchEvent", { type: "touchStart", touchPoints: [point] });
+      await this.tab.send("Input.dispatchTouchEvent", { type: "touchEnd", touchPoints: [] });
+    } else {
+      for (const type of ["mousePressed", "mouseReleased"]) {
+        await this.tab.send("Input.dispatchMouseEvent", { type, ...point, button: "left", clickCount: 1 });
+      }
+    }
+    await this.drawn();
+  }
+
+  close() { return this.tab.close() }
+}
