@@ -1,6 +1,13 @@
 // Steps that the scripts share. They run on the real clock, so each waits for what it needs.
 import { setTimeout as sleep } from "node:timers/promises";
 
+// Runs in the page. The canvas is painted in every frame, so a low frame rate keeps the scripts quick.
+function slowFrames() {
+  const askForFrame = requestAnimationFrame;
+  window.nextFrame = () => new Promise(done => askForFrame(done));
+  window.requestAnimationFrame = draw => setTimeout(() => askForFrame(draw), 250);
+}
+
 export class Player {
   constructor(tab) { this.tab = tab }
 
@@ -14,6 +21,8 @@ export class Player {
     await player.tab.send("Emulation.setTouchEmulationEnabled", { enabled: isTouch });
     player.isTouch = isTouch;
     await player.setScreen(width, height, font);
+    await player.tab.send("Page.enable");
+    await player.tab.send("Page.addScriptToEvaluateOnNewDocument", { source: `(${slowFrames})()` });
     await player.tab.send("Page.navigate", { url: player.tab.address });
     await player.waitFor(".tray");
     return player;
@@ -52,7 +61,7 @@ export class Player {
       (await this.texts(selector)).some(text => text.includes(showing)));
   }
 
-  drawn() { return this.run(() => new Promise(done => requestAnimationFrame(() => requestAnimationFrame(done)))) }
+  drawn() { return this.run(() => nextFrame().then(nextFrame)) }
 
   // Each key is a character, or a name such as "Escape".
   async press(...keys) {
