@@ -62,6 +62,12 @@ h1 { margin: 0 auto 0 0; font-size: clamp(1.1rem, 5vw, 1.6rem); font-weight: 400
 .sound:not(:hover) { background: none; color: inherit }
 h1 em { color: var(--candle) }
 
+/* With a large font on a phone, the title and four buttons have to share one row. */
+@media (width < 20em) {
+  h1 { font-size: 5vw }
+  .page > header > button { width: 44px; padding-inline: 0 }
+}
+
 .stage { position: relative; container-type: inline-size }
 .stage canvas { display: block; width: 100%; aspect-ratio: 1080 / 560; border-radius: 14px }
 .stage > .rehearsal { position: absolute; top: calc(100cqw * 560 / 1080 - 31px); left: 6px; box-shadow: 0 0 0 2px var(--night); pointer-events: none }
@@ -74,9 +80,9 @@ aside { grid-area: 1 / 2 / span 2; display: grid; gap: 12px }
 /* Every dialog has a header, a middle that scrolls, and a footer. */
 dialog.folio {
   display: grid;
-  grid-template-rows: auto minmax(0, 1fr) auto;
+  grid-template: auto minmax(0, 1fr) auto / minmax(0, 1fr);
   gap: 14px;
-  width: min(920px, 100vw - 16px);
+  width: min(max(920px, 57.5rem), 100vw - 16px);
   max-width: none;
   max-height: calc(100dvh - 32px);
   padding: clamp(10px, 2.5vw, 22px);
@@ -85,11 +91,13 @@ dialog.folio {
 }
 
 dialog.folio > * { margin: 0 }
-dialog.folio h2 { margin: 0; outline: none; color: var(--candle); font: 1.9rem / 1.15 var(--font-heading) }
+dialog.folio h2 { margin: 0; outline: none; color: var(--candle); font: min(1.9rem, 10vw) / 1.15 var(--font-heading) }
 dialog.folio > footer { display: flex; flex-wrap: wrap; justify-content: end; gap: 8px }
+dialog.folio > footer button, .afterward button { max-width: 100%; white-space: normal }
 
-/* On a low screen the header and footer would leave the middle no room, so all three scroll. */
-@media (max-height: 640px) {
+/* On a small screen the header and footer would leave the middle no room, so all three scroll. A
+   larger font makes more screens small. */
+@media (max-height: max(640px, 40em)), (width < 20em) {
   dialog.folio { grid-template-rows: repeat(3, max-content); overflow-y: auto }
 }
 

@@ -7,10 +7,11 @@ import { layoutFaults } from "./support/layout.mjs";
 import { Player } from "./support/player.mjs";
 
 // Each is a width, a height and a font. A layout is tightest just past where it changes, so these
-// are the narrowest screens and those just past 20 by 40 letters, and then some drawn from the rest.
-const screens = [16, 20, 24].flatMap(font =>
-  [[360, 660], [360, 40 * font + 1], [Math.max(360, 20 * font), 40 * font + 1], [601, 320]]
+// are the narrowest screens and those just past 20 or 40 ems, and then some drawn from the rest.
+const screens = [9, 16, 20, 24].flatMap(font =>
+  [[360, 660], [360, 40 * font + 1], [Math.max(360, 20 * font), 40 * font + 1], [40 * font + 1, 320]]
     .map(size => [...size, font]));
+screens.push([1001, 320, 24]); // The errand's panel has just moved beside the room.
 
 let seed = Number(process.env.SEED ?? 1);
 const between = (low, high) => low + (seed = seed * 48271 % 2147483647) % (high - low + 1);

@@ -1,4 +1,4 @@
-.errands { display: grid; grid-template-columns: repeat(auto-fit, minmax(min(380px, 100%), 1fr)); grid-auto-rows: max-content; gap: 8px; padding: 3px; overflow: auto }
+.errands { position: relative; display: grid; grid-template-columns: repeat(auto-fit, minmax(min(380px, 100%), 1fr)); grid-auto-rows: max-content; gap: 8px; padding: 3px; overflow: auto }
 
 .errand {
   display: grid;

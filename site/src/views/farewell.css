@@ -5,7 +5,7 @@ header p { margin: 0 }
 
 /* Two sheets of paper, ruled so that each turn lines up across both. */
 .transcripts { overflow: auto; border-radius: 8px; color: #2e2433; --gutter: 10px }
-.titles, li { display: grid; grid-template-columns: 1fr 1.35fr; gap: var(--gutter); margin: 0 }
+.titles, li { display: grid; grid-template-columns: minmax(0, 1fr) minmax(0, 1.35fr); gap: var(--gutter); margin: 0 }
 .titles { position: sticky; top: 0; z-index: 1; background: var(--panel) }
 ol { margin: 0; padding: 0; list-style: none }
 
@@ -15,7 +15,7 @@ h3:last-child, .host { background: #dfe6d3 }
 
 .line { position: relative; display: grid; align-content: start; gap: 2px; padding: 8px 12px 8px 38px }
 .yours, .host { border-bottom: 1px solid #2e243320 }
-.line p { margin: 0 }
+.line p { margin: 0; overflow-wrap: anywhere }
 .line :global(.slips) { color: #544a5c; font-size: 0.8rem }
 .line :global(.chips) { white-space: normal }
 .turn { position: absolute; top: 11px; left: 8px; width: 20px; color: #6a5f6e; font-size: 0.8rem; text-align: right }
@@ -34,7 +34,7 @@ h3:last-child, .host { background: #dfe6d3 }
 
 .copy { margin-right: auto }
 
-@media (max-width: 600px) {
+@media (max-width: max(600px, 40em)) {
   .transcripts { --gutter: 4px }
   h3 { padding-inline: 8px; font-size: 1rem }
   .line { padding: 6px 6px 6px 24px }
@@ -42,4 +42,10 @@ h3:last-child, .host { background: #dfe6d3 }
   .said { font-size: 1rem }
   .yours { flex-direction: column }
   .look-back { min-height: 44px; margin: -6px 0 0 16px }
+}
+
+/* With a large font on a phone, a column is hardly wider than its longest word. */
+@media (width < 20em) {
+  .titles, li { grid-template-columns: repeat(2, minmax(0, 1fr)) }
+  .look-back :global(svg) { display: none }
 }

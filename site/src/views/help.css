@@ -20,3 +20,5 @@ b { color: var(--ink) }
 
 .example dt { color: var(--faint); font-size: 0.88rem }
 .example dd { margin: 0; font-size: 1.15rem }
+
+@media (width < 20em) { .example { grid-template-columns: 1fr } }

@@ -14,7 +14,10 @@ button { min-height: 44px }
   button { padding-inline: 6px; white-space: normal }
 }
 
+/* With a large font on a phone, there's only room for the buttons' words. */
+@media (width < 20em) { .stepper :global(svg) { display: none } }
+
 /* On a phone that's held sideways, two rows would hide half of the room. */
-@media (min-width: 560px) and (max-height: 480px) {
+@media (max(560px, 35em) <= width <= 1000px) and (max-height: 480px) {
   .looking-back { grid-template-columns: auto auto; gap: 8px; padding: 4px }
 }

@@ -22,5 +22,5 @@ small { color: var(--imagined); font-size: 0.8rem }
 .gain { color: var(--good) }
 .loss { color: var(--bad) }
 
-@media (min-width: 761px) { .forecast { grid-area: 2 / 1 } }
-@media (max-width: 400px) { .aids :global(svg) { display: none } }
+@media (width > max(760px, 47.5em)) { .forecast { grid-area: 2 / 1 } }
+@media (max-width: max(400px, 25em)) { .aids :global(svg) { display: none } }

@@ -56,7 +56,7 @@
 .afterward p { margin: 0; color: var(--candle); font-size: 1.7rem }
 .afterward .row { justify-content: center }
 
-@media (max-width: 760px) {
+@media (max-width: max(760px, 47.5em)) {
   .tray { grid-template-columns: 1fr; gap: 6px; padding: 8px }
   .bottle svg { width: 38px; height: 48px }
   .bottle small { font-size: 0.66rem }
