@@ -58,10 +58,7 @@ await withChromium([], async browser => {
   await check("an agreement's tray");
 
   // This visit has the longest word and the longest mixture, and burns the longest candle.
-  await player.click("Errands");
-  await player.waitFor("dialog");
-  await player.click("A Social Call");
-  await player.waitFor(".briefing h2", "A Social Call");
+  await player.chooseErrand("A Social Call");
   await player.press(..."35u124u24ul12u", ..."w".repeat(25));
   await player.waitFor("dialog");
   await check("a long visit's transcripts");

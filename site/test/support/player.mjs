@@ -12,7 +12,9 @@ export class Player {
   constructor(tab) { this.tab = tab }
 
   // With reduced motion, the picture holds still and nothing is caught halfway through a fade.
-  static async open(browser, { width = 1280, height = 800, font = 16, isTouch = false, media = {} } = {}) {
+  // `preludes` are functions to run in the page before its own code.
+  static async open(browser, options = {}) {
+    const { width = 1280, height = 800, font = 16, isTouch = false, media = {}, preludes = [] } = options;
     const player = new Player(await browser.openTab());
     const features = Object.entries({ "prefers-reduced-motion": "reduce", ...media });
     await player.tab.send("Emulation.setEmulatedMedia", {
@@ -22,7 +24,9 @@ export class Player {
     player.isTouch = isTouch;
     await player.setScreen(width, height, font);
     await player.tab.send("Page.enable");
-    await player.tab.send("Page.addScriptToEvaluateOnNewDocument", { source: `(${slowFrames})()` });
+    for (const prelude of [slowFrames, ...preludes]) {
+      await player.tab.send("Page.addScriptToEvaluateOnNewDocument", { source: `(${prelude})()` });
+    }
     await player.tab.send("Page.navigate", { url: player.tab.address });
     await player.waitFor(".tray");
     return player;
@@ -94,6 +98,21 @@ export class Player {
       }
     }
     await this.drawn();
+  }
+
+  async chooseErrand(title) {
+    await this.click("Errands");
+    await this.waitFor("dialog");
+    await this.click(title);
+    await this.waitFor(".briefing h2", title);
+  }
+
+  // Every pixel of the canvas, once it has had two more frames.
+  picture() {
+    return this.run(async () => {
+      await new Promise(done => requestAnimationFrame(() => requestAnimationFrame(done)));
+      return document.querySelector("canvas").toDataURL();
+    });
   }
 
   close() { return this.tab.close() }
