@@ -20,6 +20,8 @@ pub fn Haze.new() -> Haze {
   Haze { sheet, sprites: Scent.all.map(scent => billow_sprite(scent)) }
 }
 
+pub fn Haze.pens(self) -> List<Pen> { @sprites + [@sheet] }
+
 fn billow_sprite(scent: Scent) -> Pen {
   pen = new_sheet(sprite_size, sprite_size)
   middle = sprite_size / 2.0

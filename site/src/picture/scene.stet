@@ -25,6 +25,9 @@ pub fn Painter.new(pen: Pen, scale: F64) -> Painter {
   Painter { pen, scale, parlor, haze: Haze(), outlines: Outlines() }
 }
 
+// The pens of all the canvases that it relies on. If one of them is wiped, it takes a new Painter.
+pub fn Painter.pens(self) -> List<Pen> { @haze.pens() + [@pen, @parlor] }
+
 // `seconds` drives the small motions that never stop, such as breathing. `offered` is the move that
 // a click would make, with the guest starting from `guest`.
 pub data Viewing { seconds: F64, letter_size: F64, offered: Move?, guest: Spot, is_imagined: Bool }

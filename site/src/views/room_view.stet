@@ -24,7 +24,7 @@ pub view Room() {
     <canvas
       role="img"
       aria-label="Osmund's parlor. You stand on a rug, and scents drift between you and Osmund."
-      on.mount={await animate(element)}
+      on.mount={@canvas = element}
     ></canvas>
   </div>
 }
@@ -33,18 +33,27 @@ fn move_under(event: PointerEvent) -> Move? {
   move_at(Point { x: event.x, y: event.y } * (stage.width / event.width))
 }
 
-fn animate(canvas: HTMLCanvasElement) {
-  pen = canvas.get_context("2d") else return
-  loop {
-    scale = sharpness()
-    canvas.width = stage.width * scale
-    canvas.height = stage.height * scale
-    var painter = Painter(pen, scale)
-    while sharpness() == scale {
-      now = await Window.next_frame() / 1000.0
-      paint(edit painter, now)
-    }
+var canvas: HTMLCanvasElement? = none
+var fresh_starts = 0
+
+// It starts afresh when the picture needs another sharpness, and when the browser has wiped any of
+// its canvases, as it does on restarting its graphics.
+task animate {
+  run while @canvas is not none
+  restart on @fresh_starts
+
+  pen = @canvas?.get_context("2d") else return
+  scale = sharpness()
+  pen.canvas.width = stage.width * scale
+  pen.canvas.height = stage.height * scale
+  var painter = Painter(pen, scale)
+  for used in painter.pens() { used.canvas.on_contextrestored(_ => @fresh_starts += 1) }
+  while sharpness() == scale {
+    now = await Window.next_frame() / 1000.0
+    paint(edit painter, now)
   }
+
+  @fresh_starts += 1
 }
 
 // For someone who prefers less motion, the picture goes straight to each sniff and then holds
