@@ -54,13 +54,13 @@ pub var hand = Mix {}
 pub type Sheet = transcripts | errands | phrasebook | help
 pub var sheet: Sheet? = none
 
-// The errand that the guest has just left the visit for. It's forgotten as the real transcripts
-// close, though not if they only make way for a look back or a rehearsal.
+// The errand whose card brought up the real transcripts. It's forgotten as they close, though not if
+// they only make way for a look back or a rehearsal.
 pub var picked: Errand? = none
 
 tested claim if @picked is not none {
   (@sheet == :transcripts or @recalled is not none or @is_rehearsing)
-    and @sitting.real.ending() == :walked_out
+    and @sitting.real.ending() is not none
 }
 
 // A visit that has been resumed shows its last turn as over.
@@ -115,24 +115,26 @@ action tell_after_drift() {
 // This is only ever true of a real visit, since a rehearsal can be dropped at any time.
 pub live is_under_way = not @sitting.real.turns.is_empty() and @sitting.real.ending() is none
 
+// From a real visit's first turn until its transcripts come up. After its last move, that's for as
+// long as they're on their way, which they aren't after a reload.
+live owes_transcripts = @is_under_way or (tell_after_drift.running and not @is_rehearsing)
+
 pub fn leave() {
   if not @is_under_way { return }
   @sitting.leave()
   save()
-  @told = @visit
   open_sheet(:transcripts)
 }
 
-// A visit that's under way gets its transcripts before another begins.
 pub fn choose(errand: Errand) {
-  if not @is_under_way {
-    begin(Sitting(errand))
-  } else if errand == @visit.errand {
+  is_own = errand == @visit.errand
+  if is_own and @is_under_way {
     close_sheet()
-  } else {
-    leave()
-    @picked = errand
+    return
   }
+
+  if not is_own and @owes_transcripts { @picked = errand }
+  begin(Sitting(errand))
 }
 
 pub live can_try_for_real = @sitting.can_try_for_real()
@@ -153,7 +155,13 @@ pub fn follow_crib() {
   if @next_in_crib is some(move) { play(move) }
 }
 
+// Every visit is begun here, unless the last one's transcripts have to come up instead.
 fn begin(take fresh: Sitting) {
+  if @owes_transcripts {
+    if @is_under_way { leave() } else { open_sheet(:transcripts) }
+    return
+  }
+
   @sitting = fresh
   save()
   @hand = Mix {}
@@ -228,8 +236,12 @@ fn save() {
 fn keep_in_tab() { @own_bookmark.set(@sitting.bookmark()) }
 
 pub fn open_sheet(sheet: Sheet) {
-  // Someone who has already read the transcripts shouldn't be shown them again.
-  if sheet == :transcripts { tell_after_drift.stop() }
+  // The transcripts have the last turn even if its air is still drifting, and don't come up again.
+  if sheet == :transcripts {
+    tell_after_drift.stop()
+    @told = @visit
+  }
+
   @sheet = sheet
 }
 

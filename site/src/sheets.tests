@@ -141,7 +141,7 @@ fn visit_at(stage: Stage, browser: Str) -> (BrowserTab, Game) {
   (tab, played)
 }
 
-test "no card drops a visit that's under way without its transcripts" {
+test "no card drops a visit that has a turn without its transcripts" {
   set_time_limit(240s)
   for stage in Stage.all {
     for errand in [Errand.sugar, Errand.all[1 + Int(stage)]] {
@@ -150,6 +150,9 @@ test "no card drops a visit that's under way without its transcripts" {
       if stage.is_under_way and errand != :sugar {
         expect_transcripts(tab, Game { ..played, has_left: true })
         expect tab.texts(css("dialog .primary")) == ["Next: {errand.title}"]
+        tab.click(css("dialog .primary"))
+      } else if stage == :about_to_end {
+        expect_transcripts(tab, played)
         tab.click(css("dialog .primary"))
       }
 

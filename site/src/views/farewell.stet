@@ -113,7 +113,7 @@ view CopyButton(text: Text) {
 pub view Onward() {
   live next: Errand? = if game.is_rehearsing {
     none
-  } else if game.visit.ending() == :agreed {
+  } else if game.picked is none and game.visit.ending() == :agreed {
     game.visit.errand.next()
   } else {
     game.picked

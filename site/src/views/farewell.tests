@@ -47,10 +47,11 @@ test "a guest who's thrown out can reread the transcripts, and try again" {
   expect tab.texts(css(".standing")) == ["Trust 3 needs 6 to agree"]
 }
 
-test "trying again before the transcripts appear doesn't bring them up in the new visit" {
+test "transcripts that trying again brought up early don't come up in the new visit" {
   tab = open_game()
   say(tab, "you me danger")
   tab.click("Try again")
+  tab.click(css("dialog .primary"))
   say(tab, "you me danger")
   wait(1s)
   expect tab.count(css("dialog")) == 0

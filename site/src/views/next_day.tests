@@ -129,6 +129,9 @@ test "a guest who was shown the door can call again from the tray, and finds the
   expect tab.texts(css(".tray button")) == ["Read the transcripts", "Try again", call_again]
   expect tab.texts(css(".tray .primary")) == ["Try again"]
   tab.click(call_again)
+  expect tab.texts(css("dialog h2")) == ["Shown the door"]
+  tab.press("escape")
+  tab.click(call_again)
   wait(3s)
   expect standing(tab)[2] == "Trust 5 needs 7 to agree" and gauges(tab) == "0 0 0 0 205"
   expect tab.count(css("dialog")) == 0
