@@ -68,11 +68,17 @@ h1 em { color: var(--candle) }
   .page > header > button { width: 44px; padding-inline: 0 }
 }
 
-.stage { position: relative; container-type: inline-size }
+.stage { position: relative; container-type: inline-size; --room-width: 100cqw }
+.room { width: var(--room-width); margin-inline: auto }
 .stage canvas { display: block; width: 100%; aspect-ratio: 1080 / 560; border-radius: 14px }
-.stage > .rehearsal { position: absolute; top: calc(100cqw * 560 / 1080 - 31px); left: 6px; box-shadow: 0 0 0 2px var(--night); pointer-events: none }
+.stage > .rehearsal { position: absolute; top: calc(var(--room-width) * 560 / 1080 - 31px); left: calc(50% - var(--room-width) / 2 + 6px); box-shadow: 0 0 0 2px var(--night); pointer-events: none }
 @container (min-width: 620px) { .stage > .rehearsal { top: 15cqw; left: 10px } }
 .clickable { cursor: pointer }
+
+/* A screen that's about as tall as the room has to show all of it under the page's header. */
+@media (max-aspect-ratio: 21 / 10), (min-width: 1001px) {
+  .stage { --room-width: min(100cqw, (100svh - max(52px, 3.25rem)) * 1080 / 560) }
+}
 
 main { display: grid; grid-template: auto 1fr / minmax(0, 1fr) 320px; gap: 12px 14px; align-items: start }
 aside { grid-area: 1 / 2 / span 2; display: grid; gap: 12px }

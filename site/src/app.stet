@@ -26,6 +26,14 @@ view Page() {
     Window.scroll_to("top")
   }
 
+  // So may a visit. One that's only resumed stays where the browser puts it.
+  task show_new_visit {
+    run while game.visits_begun > 0
+    restart on game.visits_begun
+
+    Window.scroll_to("top")
+  }
+
   <div
     id="top"
     class="page dark"

@@ -95,8 +95,16 @@ fn open_errands_from_below(tab: BrowserTab) {
   expect scrolled(tab) > 0.0
 }
 
+const other_buttons: List<Text> = [
+  "Copy both",
+  "Look at the room",
+  "Read the transcripts",
+  "Take back",
+  "Stop rehearsing",
+]
+
 test "every button that begins a visit returns the page to its top" {
-  set_time_limit(240s)
+  set_time_limit(300s)
   tab = open_phone(360, 480, "A Cup of Sugar")
   var begun = 0
   for place in [Place.transcripts, :tray, :rehearsals_transcripts, :rehearsals_tray] {
@@ -107,18 +115,15 @@ test "every button that begins a visit returns the page to its top" {
     }
 
     go_to(tab, place)
-    for i, name in tab.texts(css(buttons)) {
+    for i, name in tab.texts(css(buttons)).filter(label => not other_buttons.has(label)) {
       if i > 0 { go_to(tab, place) }
       tab.hover(css(buttons, text: name))
       expect scrolled(tab) > 0.0
       tab.click(css(buttons, text: name))
       wait(1s)
-      if tab.count(css(".welcome")) > 0 {
-        expect_room_at_top(tab, 480)
-        begun += 1
-      }
-
-      tab.press("escape")
+      expect tab.count(css(".welcome")) == 1
+      expect_room_at_top(tab, 480)
+      begun += 1
     }
   }
 

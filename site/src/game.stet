@@ -155,6 +155,8 @@ pub fn follow_crib() {
   if @next_in_crib is some(move) { play(move) }
 }
 
+pub var visits_begun = 0
+
 // Every visit is begun here, unless the last one's transcripts have to come up instead.
 fn begin(take fresh: Sitting) {
   if @owes_transcripts {
@@ -166,6 +168,7 @@ fn begin(take fresh: Sitting) {
   save()
   @hand = Mix {}
   @picked = none
+  @visits_begun += 1
   cut_to(none)
 }
 

@@ -15,6 +15,7 @@ live offered: Move? = if @pointed is some(move) and game.visit.allows(move) { mo
 pub view Room() {
   // Pointing is a convenience. The tray and the keys make the same kinds of move.
   <div
+    class="room"
     role="presentation"
     class.clickable={@offered is not none}
     on.pointermove={@pointed = if event.touch { none } else { move_under(event) }}
