@@ -119,3 +119,9 @@ dialog.folio > footer button, .afterward button { max-width: 100%; white-space: 
   main { display: flex; flex-direction: column; align-items: stretch; gap: 8px }
   aside { grid-template-columns: repeat(auto-fit, minmax(280px, 1fr)); gap: 8px }
 }
+
+/* In a high-contrast theme, the look fills a pressed or current button and lets our own colors back
+   in, which weren't chosen for that. These keep to the theme's, and show their state in other ways. */
+@media (forced-colors: active) {
+  .page button:is([aria-pressed="true"], [aria-current="true"]) { forced-color-adjust: auto; background: ButtonFace; color: ButtonText }
+}

@@ -55,3 +55,11 @@ li { margin: 0 }
 .track::after { content: ""; position: absolute; inset: -8px auto -8px var(--threshold); border-left: 1px dashed var(--faint) }
 
 @media (prefers-reduced-motion: reduce) { .track span { transition: none } }
+
+/* A high-contrast theme drops any fill that isn't one of its own colors. */
+@media (forced-colors: active) {
+  .trust span { border: 1px solid }
+  .track { outline: 1px solid }
+  .trust .filled, .track span { background: CanvasText; opacity: 1 }
+  .tip :global(svg) { color: inherit }
+}

@@ -18,3 +18,7 @@
 .errand :global(.seals) { justify-content: start }
 b { font: 1.25rem / 1.2 var(--font-heading) }
 .opening { color: var(--faint); font-size: 0.88rem; line-height: 1.35 }
+
+@media (forced-colors: active) {
+  .errand[aria-current="true"] { padding: 7px 11px; border: 4px solid Highlight }
+}

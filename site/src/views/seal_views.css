@@ -10,3 +10,8 @@
   box-shadow: inset 0 0 0 2px #7e1f2a88;
   color: #ffe3c4;
 }
+
+/* A high-contrast theme drops any fill that isn't one of its own colors. */
+@media (forced-colors: active) {
+  .earned .wax { background: CanvasText; color: Canvas }
+}

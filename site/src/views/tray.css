@@ -62,3 +62,7 @@
   .bottle small { font-size: 0.66rem }
   .meaning { min-height: 3.8rem; font-size: 1.05rem }
 }
+
+@media (forced-colors: active) {
+  .bottle[aria-pressed="true"] { padding: 4px 0; border: 3px solid Highlight }
+}
