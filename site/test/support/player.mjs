@@ -80,6 +80,8 @@ export class Player {
 
   // Scrolls to the button whose name begins so, and clicks or taps whatever is at its middle.
   async click(name) {
+    // The page ignores a press that comes just after one on another control in the same place.
+    await this.pause;
     const point = await this.run(name => {
       const button = [...(document.querySelector("dialog") ?? document).querySelectorAll("button")]
         .find(button => (button.ariaLabel ?? button.textContent).trim().startsWith(name));
@@ -97,6 +99,7 @@ export class Player {
         await this.tab.send("Input.dispatchMouseEvent", { type, ...point, button: "left", clickCount: 1 });
       }
     }
+    this.pause = sleep(600);
     await this.drawn();
   }
 
