@@ -8,7 +8,7 @@ It's a web page written in Stet, and Stet's pages are experimental. It has only 
 Chromium. Running it or its tests needs Node 22.15 or later, and the tests need Chromium too.
 
     stet run --watch    # serves it at http://127.0.0.1:8080
-    stet test           # runs the tests
+    stet test --scripts # runs the tests, and the scripts in site/test
     stet prove          # proves the claims
     stet release        # writes the site to site/dist
 
@@ -70,6 +70,28 @@ have to hold:
   phrasebook.
 - A rehearsal gives just what the same moves give for real, whatever you took back.
 - The forecast is just what that move then brings, and a hint's run does what it says.
+
+## Keeping things in sight
+
+- **Transcripts come first.** Until a real visit's transcripts have come up, any card or button that
+  would begin another visit brings them up instead. After another errand's card, their main button is
+  "Next:" with that errand, even if Osmund agreed. Once they've come up, or after a reload of a visit
+  that has ended, or a rehearsal's ending, cards and buttons work at once.
+- **A visit begins at the top of the page,** however it's begun, and a move doesn't scroll it. On a
+  screen that's about as tall as the room, the room shrinks a little to fit under the header.
+- **Larger fonts.** With fonts up to 24 px, on screens 360 wide or more, every sheet can be read and
+  all its buttons reached by scrolling up and down. On a screen that's small for its font, a sheet's
+  heading and buttons scroll with the rest.
+- **If the browser restarts its graphics,** the room is drawn as before once the canvas is back.
+- **In a high-contrast theme,** an earned seal is filled and an unearned one hollow, and the bars show
+  their levels. The current errand's card and a bottle in your hand have a thick edge.
+
+These always have to hold:
+
+- Unless you reload or close the tab, a real visit that has a turn never gives way to another before
+  its transcripts have come up.
+- Both transcripts can be read to their last line, at any of those screen and font sizes.
+- Every visit begins with the whole room in view, on any screen that's tall enough for it.
 
 ## The rules that it keeps
 
@@ -167,10 +189,22 @@ These are **only tested**:
   the shared save mustn't change.
 - That Osmund's trunk is inside a scent's thin line just when it smelled that scent. Elsewhere the
   line is an estimate.
-- What an errand's card does, at each stage of a visit.
+- What an errand's card does, at each stage of a visit, and that no card or button begins another
+  visit between each kind of ending and its transcripts.
+- That each button or card that begins a visit returns the page to its top, and that no move does.
 - That no note is started while Sound is off. The tests count the notes that are sent to the
   loudspeaker. None listens to how they sound.
 - That every dialog opens with no button under the keys, and has room to be read on a low screen.
+- What a page test can't set up, for which the scripts in site/test drive the built site in Chromium:
+  - Every line and button of each sheet is scrolled to, on 29 screens with fonts from 9 to 24 px.
+    The room's place at the top of the page is measured on about 700.
+  - The GPU's process is crashed twice during a visit, and each canvas is wiped in turn. The picture
+    has to come back the same, pixel for pixel.
+  - In a light and a dark high-contrast theme, screenshots are measured for the seals' and the bars'
+    fills, and for the contrast of the words and icons in view.
+
+Phones and high-contrast themes are emulated, and the GPU is drawn in software. Real ones can only be
+**checked by hand**, and haven't been.
 
 To change the language or retune the air, change the lexicon or the model too, along with any claim
 that gives the figure. They repeat the rules on purpose, so don't merge them with the code.
@@ -186,10 +220,10 @@ that gives the figure. They repeat the rules on purpose, so don't merge them wit
   next. At full trust, a kind phrase is used up for nothing.
 - The transcripts come up two seconds after the last sniff, or once you've closed any dialog that's
   open then. After a reload they wait behind their button.
-- A visit that's under way, which is one that has a turn and hasn't ended, is never dropped for
-  another errand without its transcripts. Its own card just closes the list of errands. Another card
-  says goodbye, and the transcripts lead on to that errand, unless you close them or reload. Looking
-  back or rehearsing doesn't count as closing them. At other times a card begins its errand at once.
+- While a visit is under way, which is when it has a turn and hasn't ended, its own card just closes
+  the list of errands. Another card says goodbye.
+- Transcripts that another errand's card brought up lead on to that errand, unless you close them or
+  reload. Looking back or rehearsing doesn't count as closing them.
 - If an errand's visit earned no seal, its transcripts say "No seals this time." in place of the
   three. A social call's say nothing of seals.
 - Nothing can be unsaid in a real visit, so it has no undo. A move that's made while the air is still
@@ -205,8 +239,8 @@ that gives the figure. They repeat the rules on purpose, so don't merge them wit
   errand counts as playing, and opening or reloading a tab doesn't. Seals and phrases are shared.
 - A saved visit is just its moves, which are played again as it opens, and on a next day the clouds
   that were carried over. That's enough while the air isn't retuned.
-- A next day's own card counts as its errand's. So before the first move or after the end, it begins
-  a first day in the usual air. Calling again forgets any errand that you'd picked.
+- A next day's own card counts as its errand's. So before the first move or after the transcripts, it
+  begins a first day in the usual air, with no crib. Calling again forgets any errand that you'd picked.
 - A rehearsal of a next day has that day's air and heading. Its copied title is, for example,
   "The Bad Jam, the next day (Rehearsal)".
 - The keys take whole strides only, though a click can walk to any spot on the rug. Every seal can be
@@ -217,6 +251,8 @@ that gives the figure. They repeat the rules on purpose, so don't merge them wit
   leaves the bottles in your hand. A reload puts a hint away.
 - A walk by hand is the crib's move if it ends on the same spot. A move that's refused keeps the crib,
   and a goodbye or beginning an errand afresh drops it. The C key follows it.
+- Shortcuts go by the character that's typed, and not by the key's place.
+- If only a tab's own storage is full, there's no warning.
 - Turning Sound off stops any new note, and one that's already ringing dies away.
 
 ## The code
