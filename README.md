@@ -196,7 +196,7 @@ These are **only tested**:
   loudspeaker. None listens to how they sound.
 - That every dialog opens with no button under the keys, and has room to be read on a low screen.
 - What a page test can't set up, for which the scripts in site/test drive the built site in Chromium:
-  - Every line and button of each sheet is scrolled to, on 29 screens with fonts from 9 to 24 px.
+  - Every line and button of each sheet is scrolled to, on over 25 screens with fonts from 9 to 24 px.
     The room's place at the top of the page is measured on about 700.
   - The GPU's process is crashed twice during a visit, and each canvas is wiped in turn. The picture
     has to come back the same, pixel for pixel.

@@ -54,8 +54,8 @@ pub var hand = Mix {}
 pub type Sheet = transcripts | errands | phrasebook | help
 pub var sheet: Sheet? = none
 
-// The errand whose card brought up the real transcripts. It's forgotten as they close, though not if
-// they only make way for a look back or a rehearsal.
+// The errand whose card brought up the real transcripts. It's forgotten as they close, though not
+// if they only make way for a look back or a rehearsal.
 pub var picked: Errand? = none
 
 tested claim if @picked is not none {
